@@ -1,0 +1,81 @@
+// Decides what became of a part from its receipts, and of a message from its parts.
+import json { Json }
+
+// What one receipt says. The last two are final.
+pub type Status = interim | delivered | failed
+
+// What all the receipts for one submission of a part say together.
+pub type State = no_receipt | in_transit | delivered | failed | disputed
+pub State is Json
+
+pub table state_after(state: State, status: Status) -> State {
+  :no_receipt or :in_transit | :interim               => :in_transit
+  :no_receipt or :in_transit | :delivered             => :delivered
+  :no_receipt or :in_transit | :failed                => :failed
+  :delivered                 | :interim or :delivered => :delivered
+  :failed                    | :interim or :failed    => :failed
+  :delivered                 | :failed                => :disputed
+  :failed                    | :delivered             => :disputed
+  :disputed                  | _                      => :disputed
+}
+
+pub proof fn an_interim_receipt_never_undoes_a_final_one(state: State, final: Status) {
+  require final != :interim
+  claim state_after(state_after(state, final), :interim) == state_after(state, final)
+}
+
+pub proof fn order_and_repeats_make_no_difference(state: State, a: Status, b: Status) {
+  claim state_after(state_after(state, a), b) == state_after(state_after(state, b), a)
+  claim state_after(state_after(state, a), a) == state_after(state, a)
+}
+
+// One submission of a part. Parts are numbered from 1, and the gateway may send one again.
+pub data Attempt { number: Int, state: State }
+
+pub type Outcome = whole | partial | failed | unresolved
+pub Outcome is Json
+
+pub fn has_arrived(attempts: [Attempt], number: Int) -> Bool {
+  attempts.any(attempt => attempt.number == number and attempt.state == :delivered)
+}
+
+// A part that was never submitted isn't lost, since the gateway may still send it.
+fn is_lost(attempts: [Attempt], number: Int) -> Bool {
+  attempts.any(attempt => attempt.number == number)
+    and attempts.all(attempt => attempt.number != number or attempt.state == :failed)
+}
+
+pub fn outcome(attempts: [Attempt], part_count: Size) -> Outcome {
+  require part_count >= 1
+
+  // A message counts as delivered when every part does, and only then.
+  claim (result == :whole) == every number in 1..=part_count {
+    any attempt in attempts { attempt.number == number and attempt.state == :delivered }
+  }
+
+  claim (result == :failed) == every number in 1..=part_count { is_lost(attempts, number) }
+  claim (result == :partial)
+    == (any number in 1..=part_count { has_arrived(attempts, number) }
+      and any number in 1..=part_count { is_lost(attempts, number) })
+
+  // Nobody is told that a message was lost unless the carrier said so of one of its parts.
+  claim if result is :partial | :failed {
+    any attempt in attempts { attempt.state == :failed }
+  }
+
+  var arrived = 0, lost = 0
+  for number in 1..part_count + 1 {
+    invariant arrived >= 0 and lost >= 0 and arrived + lost < number
+    invariant (arrived == number - 1) == every n in 1..number { has_arrived(attempts, n) }
+    invariant (lost == number - 1) == every n in 1..number { is_lost(attempts, n) }
+    invariant (arrived > 0) == any n in 1..number { has_arrived(attempts, n) }
+    invariant (lost > 0) == any n in 1..number { is_lost(attempts, n) }
+
+    if has_arrived(attempts, number) { arrived += 1 }
+    if is_lost(attempts, number) { lost += 1 }
+  }
+
+  if arrived == part_count { return :whole }
+  if lost == part_count { return :failed }
+  if arrived > 0 and lost > 0 { :partial } else { :unresolved }
+}
