@@ -35,8 +35,15 @@ pub data Attempt { number: Int, state: State }
 pub type Outcome = whole | partial | failed | unresolved
 pub Outcome is Json
 
-pub fn has_arrived(attempts: [Attempt], number: Int) -> Bool {
+fn has_arrived(attempts: [Attempt], number: Int) -> Bool {
   attempts.any(attempt => attempt.number == number and attempt.state == :delivered)
+}
+
+// A part that arrived twice counts once.
+pub fn count_arrived(attempts: [Attempt]) -> Size {
+  Set.of(
+    attempts.filter(attempt => attempt.state == :delivered).map(attempt => attempt.number)
+  ).size
 }
 
 // A part that was never submitted isn't lost, since the gateway may still send it.

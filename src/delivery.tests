@@ -40,4 +40,5 @@ test "a part that's sent again arrives if either try does, and can't stand in fo
   expect outcome([failed, delivered], 1) == :whole
   expect outcome([failed, Attempt { number: 1, state: :in_transit }], 1) == :unresolved
   expect outcome([delivered, delivered], 2) == :unresolved
+  expect count_arrived([delivered, failed, delivered]) == 1
 }

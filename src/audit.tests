@@ -1,0 +1,45 @@
+import ./samples { gsm_tables, midnight, receipt, sent }
+
+fn audit_day(messages: [Message], receipts: [Receipt]) -> Audit {
+  audit(Period { start: midnight(), end: midnight() + 24h }, messages, receipts, gsm_tables(), 2m)
+}
+
+test "each message gets its own parts' receipts" {
+  long = "a".repeat(200)
+  report = audit_day(
+    [
+      sent("m1", long, 1h, ["1", "2"]),
+      sent("m2", "hi", 2h, ["2"]),
+      sent("m3", long, 3h, ["1", "2"]),
+    ],
+    [receipt("2", 3h, :failed), receipt("1", 3h), receipt("2", 1h), receipt("1", 1h)],
+  )
+  expect report.findings.map(finding => finding.outcome) == [:whole, :unresolved, :partial]
+  expect report.findings.map(finding => finding.delivered_parts) == [2, 0, 1]
+}
+
+test "a text that was sent in fewer parts than it needs isn't whole" {
+  report = audit_day([sent("m1", "a".repeat(100) + "’", 1h, ["1"])], [receipt("1", 1h)])
+  expect report.findings[0] is Finding { outcome: :unresolved, expected_parts: 2, .. }
+
+  // The second part wasn't billed, so the quote cost nothing.
+  expect report.findings[0].costly_characters.is_empty()
+}
+
+test "a text that was sent in more parts than it needs is overcharged, and needs them all" {
+  report = audit_day([sent("m1", "hi", 1h, ["1", "2"])], [receipt("1", 1h)])
+  expect report.findings[0].outcome == :unresolved
+  expect report.findings[0].charges == Charges { billed: 1.60, overcharge: 0.80 }
+}
+
+test "yesterday's message isn't reported, but today's can't take its receipt" {
+  report =
+    audit_day([sent("old", "hi", -1m, ["1"]), sent("new", "hi", 1m, ["1"])], [receipt("1", 0s)])
+  expect report.findings.map(finding => "{finding.id} {finding.outcome}") == ["new unresolved"]
+  expect report.ambiguous_receipts == [receipt("1", 0s)]
+}
+
+test "only the period's own stray receipts are reported" {
+  report = audit_day([], [receipt("1", -1s), receipt("2", 0s), receipt("3", 24h)])
+  expect report == Audit { unknown_receipts: [receipt("2", 0s)] }
+}
