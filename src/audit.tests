@@ -1,8 +1,4 @@
-import ./samples { gsm_tables, midnight, receipt, sent }
-
-fn audit_day(messages: [Message], receipts: [Receipt]) -> Audit {
-  audit(Period { start: midnight(), end: midnight() + 24h }, messages, receipts, gsm_tables(), 2m)
-}
+import ./samples { audit_day, receipt, sent }
 
 test "each message gets its own parts' receipts" {
   long = "a".repeat(200)

@@ -1,9 +1,11 @@
 // Values that the tests of several modules share.
 import json
 import time
+import ./audit { Audit }
 import ./delivery { Status }
 import ./matching { Receipt }
 import ./message { Message, PartNumber, SentPart }
+import ./period { Period }
 import ./wording { Tables, TablesFile }
 
 pub const gsm_json: [u8] = embed "../tables/gsm.json"
@@ -40,4 +42,33 @@ pub fn sent(
 
 pub fn receipt(carrier_id: Str, after: Duration, status: Status = :delivered) -> Receipt {
   Receipt { carrier_id, submitted_at: midnight() + after, status }
+}
+
+pub fn audit_day(messages: [Message], receipts: [Receipt]) -> Audit {
+  day = Period { start: midnight(), end: midnight() + 24h }
+  audit.audit(day, messages, receipts, gsm_tables(), tolerance: 2m)
+}
+
+// A day with each outcome, an overcharge, costly wording and a receipt that fits nothing.
+pub fn sample_messages() -> List<Message> {
+  [
+    sent("m1", "a".repeat(100) + "’", 1h, ["1", "2"], customer: "shule"),
+    sent("m2", "a".repeat(150) + "😀’", 2h, ["1", "2", "3"], customer: "shule"),
+    sent("m3", "Asante", 3h, ["1", "2"]),
+    sent("m4", "Karibu", 4h, ["1"]),
+  ]
+}
+
+pub fn sample_receipts() -> List<Receipt> {
+  [
+    receipt("1", 4h, :interim),
+    receipt("2", 1h),
+    receipt("1", 2h),
+    receipt("1", 3h, :failed),
+    receipt("2", 3h, :failed),
+    receipt("3", 2h, :failed),
+    receipt("1", 1h),
+    receipt("1", 1h, :interim),
+    receipt("9", 5h),
+  ]
 }
