@@ -1,0 +1,26 @@
+import error
+import ./samples { midnight, receipt }
+
+fn read_one(word: Str) -> List<Receipt> {
+  body = `{"items":[{"id":"7","submitted_at":"2027-01-08T01:00:00+03:00","status":"WORD"}]}`
+  carrier = Carrier { api: web.Client { site: web.site("https://carrier.example") } }
+  var http = web.FakeHttp { replies: [web.reply(200, body.replace("WORD", word))] }
+  with Http = edit http {
+    carrier.receipts(Period { start: midnight(), end: midnight() + 24h })
+  }
+}
+
+test "only DELIVRD means delivered" {
+  expect read_one("DELIVRD") == [receipt("7", 1h, :delivered)]
+  for word in ["UNDELIV", "EXPIRED", "REJECTD", "DELETED"] {
+    expect read_one(word) == [receipt("7", 1h, :failed)]
+  }
+
+  for word in ["ENROUTE", "ACCEPTD", "UNKNOWN"] {
+    expect read_one(word) == [receipt("7", 1h, :interim)]
+  }
+}
+
+test "a word that we don't know isn't guessed at" {
+  expect read_one("SENT") fails error.Error { .. }
+}

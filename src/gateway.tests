@@ -1,0 +1,47 @@
+import json
+import ./samples { midnight, sent }
+
+fn page(messages: [Message], next: Str? = none) -> Text {
+  more = if next is some(cursor) { `,"next":` + json.quote(cursor) } else { "" }
+  `{"items":` + json.encode(messages) + more + "}"
+}
+
+fn read(edit http: web.FakeHttp) -> List<Message> {
+  gateway = Gateway { api: web.Client { site: web.site("https://gateway.example") } }
+  with Http = edit http {
+    gateway.messages(Period { start: midnight(), end: midnight() + 24h })
+  }
+}
+
+fn answering(bodies: [Text]) -> web.FakeHttp {
+  web.FakeHttp { replies: bodies.map(body => web.reply(200, body)) }
+}
+
+fn refusal(bodies: [Text]) -> Text {
+  var http = answering(bodies)
+  _ = read(edit http) catch e { return e.operator_message() }
+  "accepted"
+}
+
+test "every page is read, even past an empty one, and a message on two pages counts once" {
+  a = sent("a", "hi", 1h, ["1"])
+  b = sent("b", "hi", 2h, ["2"])
+  var http = answering([page([a], "x&y"), page([], "z"), page([a, b])])
+  expect read(edit http) == [a, b]
+  expect http.sent[1].url.ends_with("&cursor=x%26y")
+}
+
+test "pages that never end, or that disagree about a message, are refused" {
+  expect refusal([page([], "x"), page([], "y"), page([], "x")]).contains("circle")
+  expect refusal([page([sent("a", "hi", 1h, ["1"]), sent("a", "ho", 1h, ["1"])])])
+    .contains("two versions of message a")
+}
+
+test "a message that makes no sense is refused" {
+  good = page([sent("a", "hi", 1h, ["1"])])
+  expect refusal([good]) == "accepted"
+  expect refusal([good.replace(`"number":1`, `"number":2`)]).contains("above part_count")
+  expect refusal([good.replace("0.8", "-0.8")]).contains("price_per_part")
+  expect refusal([good.replace("0.8000", "0.80001")]).contains("price_per_part")
+  expect refusal([`{}`]).contains("items")
+}
