@@ -1,0 +1,107 @@
+// Writes the report for people. Every name from a server goes through `unicode.format_table`, which
+// makes it safe to show in a terminal.
+import unicode { Align }
+import ./audit { Audit, Finding }
+import ./summary { Customer, Totals }
+
+type Row = List<Text>
+
+// The first `word_columns` are aligned left, and the rest, which hold numbers, right.
+fn section(title: Str, headings: Row, word_columns: Size, rows: List<Row>) -> Text {
+  if rows.is_empty() { return "{title}: none\n" }
+  alignments =
+    List.filled_by(headings.size, i => if i < word_columns { Align.left } else { Align.right })
+  "{title}\n{unicode.format_table([headings] + rows, alignments)}"
+}
+
+fn totals_row(name: Str, totals: Totals) -> Row {
+  [
+    name,
+    "{totals.messages}",
+    "{totals.whole}",
+    "{totals.partial}",
+    "{totals.failed}",
+    "{totals.unresolved}",
+    "{totals.charges.billed}",
+    "{totals.charges.overcharge}",
+    "{totals.charges.wording_cost}",
+  ]
+}
+
+fn deliveries(customers: [Customer], all: Totals) -> Text {
+  section(
+    "Deliveries and charges (KES)",
+    [
+      "Customer", "Messages", "Whole", "Partial", "Failed", "Unresolved", "Billed", "Overcharge",
+      "Wording",
+    ],
+    word_columns: 1,
+    rows: customers.map(customer => totals_row(customer.name, customer.totals))
+      + [totals_row("(all)", all)],
+  )
+}
+
+fn overcharges(findings: [Finding]) -> Text {
+  rows: List<Row> = findings.filter(finding => finding.charges.overcharge > 0).map(finding => [
+    finding.customer,
+    finding.id,
+    "{finding.billed_parts}",
+    "{finding.needed_parts}",
+    "{finding.charges.overcharge}",
+  ])
+  section(
+    "Overcharges",
+    ["Customer", "Message", "Parts billed", "Parts needed", "Overcharge"],
+    2,
+    rows,
+  )
+}
+
+// The code comes first, since many costly characters are invisible or look like cheap ones.
+fn describe(character: Char) -> Text {
+  code = "U+{Int(character).hex(4).upper_ascii()}"
+  if character.is_unsafe_to_print() { code } else { "{code} {character}" }
+}
+
+fn costly_characters(customers: [Customer]) -> Text {
+  var rows = List<Row>()
+  for customer in customers {
+    for cost in customer.costly_characters {
+      rows.push([customer.name, describe(cost.character), "{cost.messages}", "{cost.wording_cost}"])
+    }
+  }
+
+  section("Characters that cost extra", ["Customer", "Character", "Messages", "Wording"], 2, rows)
+}
+
+fn messages(findings: [Finding]) -> Text {
+  rows: List<Row> = findings.map(finding => [
+    finding.customer,
+    finding.id,
+    finding.outcome.name,
+    finding.encoding.name,
+    "{finding.delivered_parts}/{finding.expected_parts}",
+    "{finding.charges.wording_cost}",
+  ])
+  section("Messages", ["Customer", "Message", "Outcome", "Encoding", "Arrived", "Wording"], 4, rows)
+}
+
+fn unused_receipts(report: Audit) -> Text {
+  """
+    Receipts that fit no part: {report.unknown_receipts.size}
+    Receipts that fit several parts, and weren't used: {report.ambiguous_receipts.size}
+
+    """
+}
+
+pub fn write(report: Audit, lists_messages: Bool) -> Text {
+  customers = summary.by_customer(report.findings)
+  var sections: List<Text> = [
+    deliveries(customers, summary.totals(report.findings)),
+    overcharges(report.findings),
+    costly_characters(customers),
+  ]
+  if lists_messages { sections.push(messages(report.findings)) }
+  sections.push(unused_receipts(report))
+  sections.join("\n")
+}
