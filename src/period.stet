@@ -16,6 +16,10 @@ pub fn kenyan_days(first: time.Date, last: time.Date) -> Period {
 
 pub fn Period.has(self, moment: Moment) -> Bool { @start <= moment < @end }
 
+pub fn Period.widened(self, margin: Duration) -> Period {
+  Period { start: @start - margin, end: @end + margin }
+}
+
 test "a Kenyan day runs from 21:00 UTC to 21:00 UTC" {
   day = time.Date.of(2027, 1, 8) else panic("that's a date")
   period = kenyan_days(day, day)

@@ -58,7 +58,7 @@ fn overcharges(findings: [Finding]) -> Text {
 }
 
 // The code comes first, since many costly characters are invisible or look like cheap ones.
-fn describe(character: Char) -> Text {
+pub fn describe(character: Char) -> Text {
   code = "U+{Int(character).hex(4).upper_ascii()}"
   if character.is_unsafe_to_print() { code } else { "{code} {character}" }
 }
