@@ -12,6 +12,7 @@ import ./audit
 import ./carrier
 import ./gateway
 import ./gathering
+import ./json_report
 import ./matching { Tolerance }
 import ./period
 import ./text_report
@@ -24,6 +25,7 @@ data Options {
   tables: cli.File,           // the character tables
   tolerance: Tolerance = 2m,  // how far the servers' times for one submission may differ
   messages: Bool,             // list every message too
+  json: Bool,                 // print everything as JSON
 } where day <= (through else day), "--through is before DAY"
 
 Options is cli.Cli { day as "DAY", through as "--through DAY" }
@@ -50,7 +52,12 @@ fn run(options: Options) {
   }
 
   report = audit.audit(days, records.messages, records.receipts, tables, options.tolerance)
-  output = text_report.write(report, options.messages)
+  output = if options.json {
+    json_report.write(report)
+  } else {
+    text_report.write(report, options.messages)
+  }
+
   io.write_stdout(output) catch e { fail Failure.output_lost("the report is incomplete: {e}") }
 }
 

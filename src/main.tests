@@ -95,6 +95,8 @@ test "it reports on a day" {
   with_servers(() => {
     expect run_day() == CommandResult { stdout: sample_report() }
     expect run_day("--messages") == CommandResult { stdout: sample_report(lists_messages: true) }
+    expect run_day("--json").stdout
+      == json_report.write(audit_day(sample_messages(), sample_receipts()))
   })
 }
 

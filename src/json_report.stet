@@ -1,0 +1,27 @@
+// Writes the report for other programs. It has every message and every unused receipt.
+import json { Json }
+import ./audit { Audit, Finding }
+import ./matching { Receipt }
+import ./summary { Customer, Totals }
+
+data Document {
+  totals: Totals,
+  customers: List<Customer>,
+  messages: List<Finding>,
+  unknown_receipts: List<Receipt>,
+  ambiguous_receipts: List<Receipt>,
+}
+
+Document is Json
+
+pub fn write(take report: Audit) -> Text {
+  document = Document {
+    totals: summary.totals(report.findings),
+    customers: summary.by_customer(report.findings),
+    messages: take report.findings,
+    unknown_receipts: take report.unknown_receipts,
+    ambiguous_receipts: take report.ambiguous_receipts,
+  }
+
+  json.encode(document) + "\n"
+}
