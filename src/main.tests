@@ -6,7 +6,7 @@ import server/scenarios {
 }
 import ./delivery { Status }
 import ./matching { Receipt }
-import ./message { Message }
+import ./message { Message, SentPart }
 import ./period { Period }
 import ./samples { audit_day, gsm_json, midnight, receipt, sample_messages, sample_receipts, sent }
 
@@ -123,6 +123,20 @@ test "a part that was held for days is still settled, and its rivals are still s
   })
 }
 
+test "a receipt and a rival are seen even at the far edge of what's first asked for" {
+  (edge, outward) = each((-1h, -2m), (25h - 1ms, 2m))
+  var ours = sent("ours", "hi", 12h, ["1"])
+  ours.parts[0].submitted_at = midnight() + edge
+  Peers.messages = [ours]
+  Peers.receipts = [receipt("1", edge + outward)]
+  with_servers(() => {
+    expect run_day("--messages").stdout.contains("ours     whole")
+
+    Peers.messages = [ours, sent("rival", "hi", edge + outward * 2, ["1"])]
+    expect run_day("--messages").stdout.contains("ours     unresolved")
+  })
+}
+
 test "whatever fails, it prints the whole report or none of it" {
   with_servers(() => {
     run = simulate(() => run_day())
@@ -180,5 +194,113 @@ test "a report that can't be written ends with 3" {
     process = start_command("2027-01-08 --tables gsm.json")
     process.close_output()
     expect process.wait_for_exit(1m) == 3
+  })
+}
+
+// ## A model that sees all the records, and compares every receipt with every part
+
+// The times gather at the edges of the day, and of what the command first asks for.
+table Edge    | after: Duration {
+  hour_before | -1h
+  day_start   | 0h
+  day_end     | 24h
+  hour_after  | 25h
+  days_later  | 80h
+}
+
+type Minutes = Int where -3 <= it <= 3
+type CarrierId = x | y
+
+data DrawnReceipt { skew: Minutes, status: Status }
+
+data DrawnPart {
+  is_second: Bool,
+  id: CarrierId,
+  edge: Edge,
+  minutes: Minutes,
+  receipts: List<DrawnReceipt>,
+}
+
+data DrawnMessage { edge: Edge, minutes: Minutes, is_long: Bool, parts: List<DrawnPart> }
+
+fn drawn_records(drawn: [DrawnMessage]) -> (List<Message>, List<Receipt>) {
+  var messages = List<Message>(), receipts = List<Receipt>()
+  for i, plan in drawn {
+    text = "a".repeat(if plan.is_long { 200 } else { 100 })
+    var parts = List<SentPart>()
+    for drawn_part in plan.parts {
+      after = drawn_part.edge.after + 1m * drawn_part.minutes
+      parts.push(SentPart {
+        number: if plan.is_long and drawn_part.is_second { 2 } else { 1 },
+        carrier_id: drawn_part.id.name,
+        submitted_at: midnight() + after,
+      })
+
+      for told in drawn_part.receipts {
+        receipts.push(receipt(drawn_part.id.name, after + 1m * told.skew, told.status))
+      }
+    }
+
+    base = sent("m{i}", text, plan.edge.after + 1m * plan.minutes, ["unused"])
+    messages.push(Message { ..base, part_count: if plan.is_long { 2 } else { 1 }, parts })
+  }
+
+  (messages, receipts.reversed())
+}
+
+fn fits(told: Receipt, tried: SentPart) -> Bool {
+  told.carrier_id == tried.carrier_id and (told.submitted_at - tried.submitted_at).abs() <= 2m
+}
+
+fn count_fits(told: Receipt, messages: [Message]) -> Int {
+  messages.sum(message => message.parts.count(tried => fits(told, tried)))
+}
+
+// Returns the final status of a submission, if its own receipts agree on one.
+fn model_verdict(tried: SentPart, messages: [Message], receipts: [Receipt]) -> Status? {
+  finals = receipts.filter(told => {
+    told.status != :interim and fits(told, tried) and count_fits(told, messages) == 1
+  })
+
+  first = try finals.first()
+  if finals.all(told => told.status == first.status) { first.status } else { none }
+}
+
+fn model_outcome(message: Message, messages: [Message], receipts: [Receipt]) -> Str {
+  var arrived = 0, lost = 0
+  for number in 1..=message.part_count {
+    verdicts = message.parts
+      .filter(tried => tried.number == number)
+      .map(tried => model_verdict(tried, messages, receipts))
+    if verdicts.any(verdict => verdict == :delivered) { arrived += 1 }
+    if verdicts.size > 0 and verdicts.all(verdict => verdict == :failed) { lost += 1 }
+  }
+
+  if arrived == message.part_count { return "whole" }
+  if lost == message.part_count { return "failed" }
+  if arrived > 0 and lost > 0 { "partial" } else { "unresolved" }
+}
+
+fn is_in_day(moment: Moment) -> Bool { midnight() <= moment < midnight() + 24h }
+
+type DrawnDay = List<DrawnMessage> where it.size <= 6
+
+test "the outcomes and the unused receipts agree with the model" (drawn: DrawnDay) {
+  (messages, receipts) = drawn_records(drawn)
+  Peers.messages = messages
+  Peers.receipts = receipts
+  with_servers(() => {
+    report = json.parse(run_day("--json").stdout)
+    expect report.at("messages")
+        .items()
+        .map(found => "{found.at("id").text()} {found.at("outcome").text()}")
+      == messages
+        .filter(message => is_in_day(message.accepted_at))
+        .map(message => "{message.id} {model_outcome(message, messages, receipts)}")
+
+    fit_counts =
+      receipts.filter(told => is_in_day(told.submitted_at)).map(told => count_fits(told, messages))
+    expect report.at("unknown_receipts").items().count() == fit_counts.count(count => count == 0)
+    expect report.at("ambiguous_receipts").items().count() == fit_counts.count(count => count > 1)
   })
 }
