@@ -18,3 +18,20 @@
 5. A text is never said to need more parts than it does, so no overcharge is hidden.
 6. No shilling is blamed twice: the overcharge and the cost of wording never exceed the bill.
 7. No report is printed from half of the data.
+
+## Other rules that a user would notice
+- A message belongs to the day on which the gateway accepted it, however late its parts went out. An
+  unused receipt belongs to the day of its `submitted_at`, and counts as often as it's listed.
+- The parts that have to arrive are those that the gateway made or those that the tables call for,
+  whichever are more. A part that was never submitted is unresolved, not failed.
+- A part that was submitted again is delivered if any try was, and failed only if every try failed.
+- A failed message is billed like any other. Billing too few parts offsets no overcharge.
+- An empty text takes one part.
+- A character is blamed only if its message was billed more for its wording. In a Unicode text,
+  extension characters are blamed only if they'd still cost a part with the others replaced.
+- The report never shows a message's text, apart from its costly characters.
+- A message that the gateway lists twice counts once. If the two differ, the run fails.
+- One bad record fails the run: an unknown status word, a part number above `part_count`, a
+  `part_count` above 255, more than 65,535 billed parts, or a price that's negative, above KES 1,000
+  or has more than four decimal places. So does a page of more than 16 MiB.
+- A call is tried up to four times, for 30 s each.
