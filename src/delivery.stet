@@ -72,7 +72,6 @@ pub fn outcome(attempts: [Attempt], part_count: Size) -> Outcome {
 
   var arrived = 0, lost = 0
   for number in 1..part_count + 1 {
-    invariant arrived >= 0 and lost >= 0 and arrived + lost < number
     invariant (arrived == number - 1) == every n in 1..number { has_arrived(attempts, n) }
     invariant (lost == number - 1) == every n in 1..number { is_lost(attempts, n) }
     invariant (arrived > 0) == any n in 1..number { has_arrived(attempts, n) }

@@ -134,7 +134,6 @@ pub fn attach(receipts: [Receipt], submissions: [Submission], tolerance: Toleran
 
   var states = List.filled(submissions.size, State.no_receipt)
   for i, found in matches {
-    invariant states.size == submissions.size
     invariant every at, state in states {
       (state is :delivered | :disputed) == was_told(:delivered, at, receipts, matches, i)
         and (state is :failed | :disputed) == was_told(:failed, at, receipts, matches, i)

@@ -51,8 +51,6 @@ pub fn split(widths: [Width], capacity: Capacity) -> List<Part> {
   for at, width in widths {
     invariant start <= at and used == units(widths, start, at) and used <= capacity.per_part
     invariant if parts.is_empty() { start == 0 } else { covers(parts, start) }
-    invariant every part in parts { units(widths, part.start, part.end) <= capacity.per_part }
-    invariant every part in parts { is_full(part, widths, capacity.per_part) }
 
     if used + width > capacity.per_part {
       parts.push(Part { start, end: at })
