@@ -14,7 +14,15 @@ with scenarios
 
 // ## The fake servers
 
-shared type Servers { messages: List<Message>, receipts: List<Receipt> }
+// A message that's sent while the command runs, once the servers have answered so many calls.
+data Latecomer { after_calls: Int, message: Message, receipt: Receipt }
+
+shared type Servers {
+  messages: List<Message>,
+  receipts: List<Receipt>,
+  latecomer: Latecomer? = none,
+  calls: Int = 0,
+}
 
 const page_size = 3
 
@@ -48,6 +56,12 @@ Servers is Peers {
     // Neither server ever sees the other's token.
     expect request.header("authorization") == "Bearer {request.peer}-token"
 
+    if @latecomer is some(late) and late.after_calls == @calls {
+      @messages.push(late.message)
+      @receipts.push(late.receipt)
+    }
+
+    @calls += 1
     asked = Period { start: time_asked(request, "from"), end: time_asked(request, "to") }
     match (request.peer[..], request.route) {
       ("gateway", ["GET", "messages"]) => {
@@ -120,6 +134,38 @@ test "a part that was held for days is still settled, and its rivals are still s
     Peers.messages = [held, sent("rival", "hi", 80h + 3m, ["1"])]
     expect run_day("--messages").stdout.contains("held     unresolved")
     expect run_day("--messages --tolerance 1m").stdout.contains("held     whole")
+  })
+}
+
+test "a part that's dated long before its message was accepted is still settled" {
+  var early = sent("early", "hi", 1h, ["1"])
+  early.parts[0].submitted_at = midnight() - 30h
+  Peers.messages = [early]
+  Peers.receipts = [receipt("1", -30h - 1m)]
+  with_servers(() => {
+    expect run_day("--messages").stdout.contains("early    whole")
+
+    Peers.messages = [early, sent("rival", "hi", -30h - 3m, ["1"])]
+    expect run_day("--messages").stdout.contains("early    unresolved")
+  })
+}
+
+test "a message that's sent during the run can't lend its receipt to an earlier one" {
+  // A part that was held makes the command read both servers a second time.
+  (submitted, calls) = each((12h, 2), (80h, 4))
+  var ours = sent("ours", "hi", 12h, ["1"])
+  ours.parts[0].submitted_at = midnight() + submitted
+  Peers.messages = [ours]
+  Peers.receipts = []
+  Peers.latecomer = Latecomer {
+    after_calls: each(0..calls),
+    message: sent("rival", "hi", submitted + 1m, ["1"]),
+    receipt: receipt("1", submitted + 1m),
+  }
+
+  with_servers(() => {
+    expect run_day("--messages").stdout.contains("ours     unresolved")
+    expect Peers.calls == calls and Peers.messages.size == 2
   })
 }
 

@@ -1,4 +1,4 @@
-import ./samples { audit_day, sample_messages, sample_receipts, sent }
+import ./samples { audit_day, receipt, sample_messages, sample_receipts, sent }
 
 test "the whole report" {
   expect write(audit_day(sample_messages(), sample_receipts()), lists_messages: true) == """
@@ -28,6 +28,18 @@ test "the whole report" {
     Receipts that fit several parts, and weren't used: 0
 
     """
+}
+
+test "each kind of unused receipt has its own count" {
+  report = audit_day(
+    [sent("m1", "hi", 1h, ["1"]), sent("m2", "hi", 1h, ["1"])],
+    [receipt("1", 1h), receipt("7", 1h), receipt("8", 1h), receipt("1", 1h), receipt("9", 1h)],
+  )
+  expect write(report, lists_messages: false).ends_with("""
+    Receipts that fit no part: 3
+    Receipts that fit several parts, and weren't used: 2
+
+    """)
 }
 
 test "a quiet day says so" {
