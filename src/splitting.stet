@@ -65,6 +65,27 @@ pub fn split(widths: [Width], capacity: Capacity) -> List<Part> {
   parts
 }
 
+// The text can be cut into `count` parts, and into no fewer.
+pub spec fn is_fewest(count: Int, widths: [Width], capacity: Capacity) -> Bool {
+  any parts: List<Part> { parts.size == count and carries(parts, widths, capacity) }
+    and every parts: List<Part> {
+      if carries(parts, widths, capacity) { count <= parts.size }
+    }
+}
+
+pub fn count_parts(widths: [Width], capacity: Capacity) -> Size {
+  claim is_fewest(result, widths, capacity)
+
+  parts = split(widths, capacity)
+  prove every other: List<Part> {
+    if carries(other, widths, capacity) { parts.size <= other.size }
+  } by {
+    split_takes_the_fewest_parts(widths, capacity, other)
+  }
+
+  parts.size
+}
+
 // No other way of cutting the text takes fewer parts, so no overcharge is hidden.
 pub proof fn split_takes_the_fewest_parts(widths: [Width], capacity: Capacity, other: [Part]) {
   require carries(other, widths, capacity)

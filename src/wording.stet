@@ -1,7 +1,7 @@
 // Works out from the character tables how many parts a text needs, and which of its characters are
 // to blame if that's more than its length calls for.
 import json { Json }
-import ./splitting { Capacity, Width }
+import ./splitting { Capacity, Width, count_parts, is_fewest }
 
 // The tables as their file gives them. Each character of `basic` takes one unit, and each of
 // `extension` takes two. A text with any other character goes as Unicode (UTF-16).
@@ -13,9 +13,31 @@ pub type Tables { widths: Map<Char, Width>, gsm: Capacity, unicode: Capacity }
 pub data InBothTables { character: Char }
 
 pub fn Tables.new(file: TablesFile) -> Tables {
+  claim fails == file.extension.char_list().any(character => file.basic.char_list().has(character))
+
+  // A basic character takes one unit, an extension character takes two, and no other is listed.
+  claim if succeeds {
+    result.gsm == file.gsm and result.unicode == file.unicode and every character: Char {
+      (result.widths.get(character) == 1) == file.basic.char_list().has(character)
+        and (result.widths.get(character) == 2) == file.extension.char_list().has(character)
+    }
+  }
+
+  basic = file.basic.char_list()
+  extension = file.extension.char_list()
+
   var widths = Map<Char, Width>()
-  for character in file.basic.chars { widths[character] = 1 }
-  for character in file.extension.chars {
+  for at, character in basic {
+    invariant every c: Char { widths.has(c) == basic[..at].has(c) and widths.get(c) != 2 }
+
+    widths[character] = 1
+  }
+
+  for at, character in extension {
+    invariant every c: Char {
+      (widths.get(c) == 1) == basic.has(c) and (widths.get(c) == 2) == extension[..at].has(c)
+    }
+
     if widths.get(character) == 1 { fail InBothTables { character } }
     widths[character] = 2
   }
@@ -38,11 +60,32 @@ fn unicode_width(character: Char) -> Width {
   if Int(character) > 0xffff { 2 } else { 1 }
 }
 
-fn count_parts(widths: [Width], capacity: Capacity) -> Size {
-  splitting.split(widths, capacity).size
+// Every character of the text is in one of the tables.
+pub spec fn Tables.lists(self, text: Str) -> Bool {
+  every character in text.chars { @widths.has(character) }
+}
+
+// The fewest parts that carry the text. In GSM an extension character takes two units, and in
+// Unicode one that's beyond U+FFFF does.
+pub spec fn Tables.needs(self, text: Str, parts: Int) -> Bool {
+  characters = text.chars.remaining()
+  if @lists(text) {
+    is_fewest(parts, characters.map(c => Width(if @widths.get(c) == 2 { 2 } else { 1 })), @gsm)
+  } else {
+    is_fewest(parts, characters.map(c => Width(if Int(c) >= 0x1_0000 { 2 } else { 1 })), @unicode)
+  }
+}
+
+// The fewest parts that would carry as many basic characters.
+pub spec fn Tables.needs_if_plain(self, text: Str, parts: Int) -> Bool {
+  is_fewest(parts, text.chars.remaining().map(_ => Width(1)), @gsm)
 }
 
 pub fn Tables.measure(self, text: Str) -> Measure {
+  claim (result.encoding == :gsm) == @lists(text)
+  claim @needs(text, result.parts)
+  claim @needs_if_plain(text, result.plain_parts)
+
   characters = text.char_list()
   plain_parts = count_parts(List.filled(characters.size, Width(1)), @gsm)
 
