@@ -81,10 +81,30 @@ pub spec fn Tables.needs_if_plain(self, text: Str, parts: Int) -> Bool {
   is_fewest(parts, text.chars.remaining().map(_ => Width(1)), @gsm)
 }
 
+// With a basic character in place of each blamed one, the text would go in GSM, in at most `parts`.
+spec fn Tables.fits_without(self, blamed: [Char], text: Str, parts: Int) -> Bool {
+  characters = text.chars.remaining()
+  widths = characters.map(c => Width(if @widths.get(c) == 2 and not blamed.has(c) { 2 } else { 1 }))
+  every c in characters { blamed.has(c) or @widths.has(c) }
+    and any count: Size { count <= parts and is_fewest(count, widths, @gsm) }
+}
+
+// The text has each blamed character, none of them is basic, and replacing them saves every part
+// that the wording added.
+pub spec fn Tables.explains(self, blamed: [Char], text: Str, plain_parts: Int) -> Bool {
+  blamed.all_distinct(c => c)
+    and every c in blamed { text.chars.remaining().has(c) and @widths.get(c) != 1 }
+    and @fits_without(blamed, text, plain_parts)
+}
+
 pub fn Tables.measure(self, text: Str) -> Measure {
   claim (result.encoding == :gsm) == @lists(text)
   claim @needs(text, result.parts)
   claim @needs_if_plain(text, result.plain_parts)
+  claim result.costly_characters.is_empty() == (result.parts <= result.plain_parts)
+  claim if result.parts > result.plain_parts {
+    @explains(result.costly_characters, text, result.plain_parts)
+  }
 
   characters = text.char_list()
   plain_parts = count_parts(List.filled(characters.size, Width(1)), @gsm)
@@ -96,7 +116,13 @@ pub fn Tables.measure(self, text: Str) -> Measure {
 
   var costly = Set<Char>()
   if parts > plain_parts {
-    for character in characters {
+    for at, character in characters {
+      invariant every c: Char {
+        costly.has(c)
+          == (characters[..at].has(c)
+            and (not @widths.has(c) or (@widths.get(c) == 2 and gsm_parts > plain_parts)))
+      }
+
       is_costly = match @widths.get(character) {
         none => true
         some(width) => width == 2 and gsm_parts > plain_parts
@@ -106,10 +132,23 @@ pub fn Tables.measure(self, text: Str) -> Measure {
     }
   }
 
-  Measure {
-    encoding: if is_gsm { :gsm } else { :unicode },
-    parts,
-    plain_parts,
-    costly_characters: costly.keys(),
+  costly_characters = costly.keys()
+  prove every c: Char { costly_characters.has(c) == costly.has(c) }
+  prove costly_characters.all_distinct(c => c)
+  spec plain = characters.map(_ => Width(1))
+  spec listed = characters.map(c => Width(if @widths.get(c) == 2 { 2 } else { 1 }))
+  spec reworded = characters.map(
+    c => Width(if @widths.get(c) == 2 and not costly_characters.has(c) { 2 } else { 1 })
+  )
+  prove is_fewest(plain_parts, plain, @gsm)
+  prove is_fewest(gsm_parts, listed, @gsm)
+  prove if parts > plain_parts and gsm_parts > plain_parts { reworded == plain }
+  prove if gsm_parts <= plain_parts or parts <= plain_parts { reworded == listed }
+  prove if costly_characters.is_empty() { reworded == listed }
+  prove if listed == plain { gsm_parts == plain_parts }
+  prove if parts > plain_parts {
+    every c in characters { costly_characters.has(c) or @widths.has(c) }
   }
+
+  Measure { encoding: if is_gsm { :gsm } else { :unicode }, parts, plain_parts, costly_characters }
 }
