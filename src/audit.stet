@@ -54,7 +54,7 @@ fn judge(message: Message, states: [State], tables: Tables) -> Finding {
     encoding: measure.encoding,
     needed_parts: measure.parts,
     expected_parts,
-    delivered_parts: delivery.count_arrived(attempts),
+    delivered_parts: delivery.count_arrived(attempts, expected_parts),
     billed_parts: message.billed_parts,
     charges,
     costly_characters: if charges.wording_cost > 0 { measure.costly_characters } else { [] },

@@ -19,6 +19,18 @@ pub table state_after(state: State, status: Status) -> State {
   :disputed                  | _                      => :disputed
 }
 
+// The state of a submission, given which kinds of receipt it has had. An interim one only matters
+// if there's no final one.
+pub spec fn is_state(state: State, interim: Bool, delivered: Bool, failed: Bool) -> Bool {
+  match state {
+    :no_receipt => not (interim or delivered or failed)
+    :in_transit => interim and not (delivered or failed)
+    :delivered => delivered and not failed
+    :failed => failed and not delivered
+    :disputed => delivered and failed
+  }
+}
+
 pub proof fn an_interim_receipt_never_undoes_a_final_one(state: State, final: Status) {
   require final != :interim
   claim state_after(state_after(state, final), :interim) == state_after(state, final)
@@ -35,15 +47,47 @@ pub data Attempt { number: Int, state: State }
 pub type Outcome = whole | partial | failed | unresolved
 pub Outcome is Json
 
+// The claims use these two, and not the code's own tests, so that a slip in one of those is
+// noticed.
+pub spec fn some_try_arrived(attempts: [Attempt], number: Int) -> Bool {
+  any attempt in attempts { attempt.number == number and attempt.state == :delivered }
+}
+
+spec fn every_try_failed(attempts: [Attempt], number: Int) -> Bool {
+  any attempt in attempts { attempt.number == number }
+    and not any attempt in attempts { attempt.number == number and attempt.state != :failed }
+}
+
+// A message counts as delivered when every part does, and only then. It has failed when every part
+// has, and is partial when one has arrived and another has failed. That leaves unresolved.
+pub spec fn is_outcome(found: Outcome, attempts: [Attempt], part_count: Int) -> Bool {
+  (found == :whole) == every number in 1..=part_count { some_try_arrived(attempts, number) }
+    and (found == :failed) == every number in 1..=part_count { every_try_failed(attempts, number) }
+    and (found == :partial)
+      == (any number in 1..=part_count { some_try_arrived(attempts, number) }
+        and any number in 1..=part_count { every_try_failed(attempts, number) })
+}
+
+pub spec fn parts_arrived(attempts: [Attempt], part_count: Int) -> Int {
+  range_list(1, part_count + 1).count(number => some_try_arrived(attempts, number))
+}
+
 fn has_arrived(attempts: [Attempt], number: Int) -> Bool {
   attempts.any(attempt => attempt.number == number and attempt.state == :delivered)
 }
 
 // A part that arrived twice counts once.
-pub fn count_arrived(attempts: [Attempt]) -> Size {
-  Set.of(
-    attempts.filter(attempt => attempt.state == :delivered).map(attempt => attempt.number)
-  ).size
+pub fn count_arrived(attempts: [Attempt], part_count: Size) -> Size {
+  claim result == parts_arrived(attempts, part_count)
+
+  var arrived = 0
+  for number in 1..part_count + 1 {
+    invariant arrived == parts_arrived(attempts, number - 1)
+
+    if has_arrived(attempts, number) { arrived += 1 }
+  }
+
+  arrived
 }
 
 // A part that was never submitted isn't lost, since the gateway may still send it.
@@ -54,16 +98,7 @@ fn is_lost(attempts: [Attempt], number: Int) -> Bool {
 
 pub fn outcome(attempts: [Attempt], part_count: Size) -> Outcome {
   require part_count >= 1
-
-  // A message counts as delivered when every part does, and only then.
-  claim (result == :whole) == every number in 1..=part_count {
-    any attempt in attempts { attempt.number == number and attempt.state == :delivered }
-  }
-
-  claim (result == :failed) == every number in 1..=part_count { is_lost(attempts, number) }
-  claim (result == :partial)
-    == (any number in 1..=part_count { has_arrived(attempts, number) }
-      and any number in 1..=part_count { is_lost(attempts, number) })
+  claim is_outcome(result, attempts, part_count)
 
   // Nobody is told that a message was lost unless the carrier said so of one of its parts.
   claim if result is :partial | :failed {
@@ -72,10 +107,10 @@ pub fn outcome(attempts: [Attempt], part_count: Size) -> Outcome {
 
   var arrived = 0, lost = 0
   for number in 1..part_count + 1 {
-    invariant (arrived == number - 1) == every n in 1..number { has_arrived(attempts, n) }
-    invariant (lost == number - 1) == every n in 1..number { is_lost(attempts, n) }
-    invariant (arrived > 0) == any n in 1..number { has_arrived(attempts, n) }
-    invariant (lost > 0) == any n in 1..number { is_lost(attempts, n) }
+    invariant (arrived == number - 1) == every n in 1..number { some_try_arrived(attempts, n) }
+    invariant (lost == number - 1) == every n in 1..number { every_try_failed(attempts, n) }
+    invariant (arrived > 0) == any n in 1..number { some_try_arrived(attempts, n) }
+    invariant (lost > 0) == any n in 1..number { every_try_failed(attempts, n) }
 
     if has_arrived(attempts, number) { arrived += 1 }
     if is_lost(attempts, number) { lost += 1 }

@@ -16,6 +16,7 @@ test "a final receipt stands, unless another final one contradicts it" {
   expect state_of([:interim, :interim]) == :in_transit
   expect state_of([:delivered, :interim]) == :delivered
   expect state_of([:failed, :interim, :failed]) == :failed
+  expect state_of([:delivered, :failed]) == :disputed
   expect state_of([:failed, :delivered, :delivered]) == :disputed
 }
 
@@ -40,5 +41,5 @@ test "a part that's sent again arrives if either try does, and can't stand in fo
   expect outcome([failed, delivered], 1) == :whole
   expect outcome([failed, Attempt { number: 1, state: :in_transit }], 1) == :unresolved
   expect outcome([delivered, delivered], 2) == :unresolved
-  expect count_arrived([delivered, failed, delivered]) == 1
+  expect count_arrived([delivered, failed, delivered], 2) == 1
 }

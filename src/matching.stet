@@ -1,6 +1,6 @@
 // Attaches receipts to the parts that they are about. The carrier reuses identifiers, so a receipt
 // also has to agree with its part on when that was submitted.
-import ./delivery { State, Status, state_after }
+import ./delivery { State, Status, is_state, state_after }
 
 // A part's handover to the carrier: the identifier that it was given, and the gateway's time.
 pub data Submission { carrier_id: Text, submitted_at: Moment }
@@ -116,9 +116,13 @@ spec fn was_told(
 }
 
 // A submission's state depends only on what its own receipts said, and not on their order.
-spec fn follows(state: State, at: Int, receipts: [Receipt], matches: [Match]) -> Bool {
-  (state is :delivered | :disputed) == was_told(:delivered, at, receipts, matches, matches.size)
-    and (state is :failed | :disputed) == was_told(:failed, at, receipts, matches, matches.size)
+spec fn follows(state: State, at: Int, receipts: [Receipt], matches: [Match], count: Int) -> Bool {
+  is_state(
+    state,
+    interim: was_told(:interim, at, receipts, matches, count),
+    delivered: was_told(:delivered, at, receipts, matches, count),
+    failed: was_told(:failed, at, receipts, matches, count),
+  )
 }
 
 pub fn attach(receipts: [Receipt], submissions: [Submission], tolerance: Tolerance) -> Matching {
@@ -127,17 +131,16 @@ pub fn attach(receipts: [Receipt], submissions: [Submission], tolerance: Toleran
     is_right(result.matches[i], receipt, submissions, tolerance)
   }
 
-  claim every at, state in result.states { follows(state, at, receipts, result.matches) }
+  claim every at, state in result.states {
+    follows(state, at, receipts, result.matches, receipts.size)
+  }
 
   order = index(submissions)
   matches = receipts.map(receipt => find(receipt, submissions, order, tolerance))
 
   var states = List.filled(submissions.size, State.no_receipt)
   for i, found in matches {
-    invariant every at, state in states {
-      (state is :delivered | :disputed) == was_told(:delivered, at, receipts, matches, i)
-        and (state is :failed | :disputed) == was_told(:failed, at, receipts, matches, i)
-    }
+    invariant every at, state in states { follows(state, at, receipts, matches, i) }
 
     if found is :only(at) { states[at] = state_after(states[at], receipts[i].status) }
   }
