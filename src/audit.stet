@@ -27,9 +27,43 @@ pub data Audit {
   ambiguous_receipts: List<Receipt> = [],  // these fit several
 }
 
+// The finding's parts and money come from this message's own text, price and bill.
+spec fn is_priced(finding: Finding, message: Message, tables: Tables) -> Bool {
+  (finding.encoding == :gsm) == tables.lists(message.text)
+    and tables.needs(message.text, finding.needed_parts)
+    and finding.billed_parts == message.billed_parts
+    and any plain_parts: Size {
+      tables.needs_if_plain(message.text, plain_parts)
+        and billing.is_bill(
+          finding.charges, message.price_per_part, message.billed_parts, finding.needed_parts,
+          plain_parts,
+        )
+        and if finding.charges.wording_cost > 0 {
+          not finding.costly_characters.is_empty()
+            and tables.explains(finding.costly_characters, message.text, plain_parts)
+        } else {
+          finding.costly_characters.is_empty()
+        }
+    }
+}
+
+// The finding is right about the message, if the states of its attempts are.
+spec fn describes(finding: Finding, message: Message, tables: Tables) -> Bool {
+  finding.id == message.id
+    and finding.customer == message.customer
+    and is_priced(finding, message, tables)
+    and finding.attempts.size == message.parts.size
+    and every i, sent in message.parts { finding.attempts[i].number == sent.number }
+    and finding.expected_parts == max(message.part_count, finding.needed_parts)
+    and finding.delivered_parts == delivery.parts_arrived(finding.attempts, finding.expected_parts)
+    and delivery.is_outcome(finding.outcome, finding.attempts, finding.expected_parts)
+}
+
 // `states` has the state of each of `message.parts`.
 fn judge(message: Message, states: [State], tables: Tables) -> Finding {
   require states.size == message.parts.size
+  claim describes(result, message, tables)
+  claim result.attempts.map(attempt => attempt.state) == states
 
   // Every part has to arrive, whether it's one that the gateway made or one that the text needs.
   claim result.expected_parts == max(message.part_count, result.needed_parts)

@@ -15,9 +15,23 @@ pub data Charges {
 
 pub Charges is Json
 
+// Of the parts that were billed, those beyond what the text needs are the overcharge, and the rest
+// of those beyond what a plain text needs are the cost of wording.
+pub spec fn is_bill(
+  charges: Charges,
+  price: Price,
+  billed: u16,
+  needed: Size,
+  plain: Size,
+) -> Bool {
+  charges.billed == price * billed
+    and charges.overcharge == price * max(billed - needed, 0)
+    and charges.wording_cost == price * max(min(Int(billed), needed) - plain, 0)
+}
+
 // `plain_parts` is what a text of the same length would need if all its characters were basic.
 pub fn charges(price: Price, billed_parts: u16, needed_parts: Size, plain_parts: Size) -> Charges {
-  claim result.billed == price * billed_parts
+  claim is_bill(result, price, billed_parts, needed_parts, plain_parts)
   claim result.billed - result.overcharge == price * min(Int(billed_parts), needed_parts)
   claim if plain_parts <= needed_parts <= billed_parts {
     result.wording_cost == price * (needed_parts - plain_parts)
