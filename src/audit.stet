@@ -1,10 +1,12 @@
 // Puts the rules together: what became of each message of a period, and what it cost.
 import ./billing { Charges }
-import ./delivery { Attempt, Outcome, State }
-import ./matching { Receipt, Submission, Tolerance }
-import ./message { Message }
+import ./delivery { Attempt, Outcome, State, Status }
+import ./matching { Match, Receipt, Submission, Tolerance }
+import ./message { Message, SentPart }
 import ./period { Period }
 import ./wording { Encoding, Tables }
+
+part proofs/audit
 
 // This leaves out the text, which a report has no business showing.
 pub data Finding {
@@ -96,6 +98,79 @@ fn judge(message: Message, states: [State], tables: Tables) -> Finding {
   }
 }
 
+spec fn fits(receipt: Receipt, sent: SentPart, tolerance: Duration) -> Bool {
+  receipt.carrier_id == sent.carrier_id
+    and (receipt.submitted_at.micros() - sent.submitted_at.micros()).abs() <= tolerance.micros()
+}
+
+// The receipt fits `messages[m].parts[p]`, and no other part of any message.
+spec fn serves(receipt: Receipt, m: Int, p: Int, messages: [Message], tolerance: Duration) -> Bool {
+  0 <= m < messages.size and 0 <= p < messages[m].parts.size and every i in 0..messages.size {
+    every j in 0..messages[i].parts.size {
+      fits(receipt, messages[i].parts[j], tolerance) == (i == m and j == p)
+    }
+  }
+}
+
+spec fn has_receipt(
+  status: Status,
+  m: Int,
+  p: Int,
+  messages: [Message],
+  receipts: [Receipt],
+  tolerance: Duration,
+) -> Bool {
+  any receipt in receipts {
+    receipt.status == status and serves(receipt, m, p, messages, tolerance)
+  }
+}
+
+// The state of `messages[m].parts[p]` is what the receipts that serve it say.
+spec fn is_settled(
+  state: State,
+  m: Int,
+  p: Int,
+  messages: [Message],
+  receipts: [Receipt],
+  tolerance: Duration,
+) -> Bool {
+  delivery.is_state(
+    state,
+    interim: has_receipt(:interim, m, p, messages, receipts, tolerance),
+    delivered: has_receipt(:delivered, m, p, messages, receipts, tolerance),
+    failed: has_receipt(:failed, m, p, messages, receipts, tolerance),
+  )
+}
+
+spec fn is_finding(
+  finding: Finding,
+  m: Int,
+  messages: [Message],
+  receipts: [Receipt],
+  tables: Tables,
+  tolerance: Duration,
+) -> Bool {
+  opaque
+  0 <= m < messages.size
+    and describes(finding, messages[m], tables)
+    and every p, attempt in finding.attempts {
+      is_settled(attempt.state, m, p, messages, receipts, tolerance)
+    }
+}
+
+// The positions of those of the first `count` messages that were accepted in the period.
+spec fn accepted_in(period: Period, messages: [Message], count: Int) -> [Int] {
+  range_list(0, count).filter(m => period.start <= messages[m].accepted_at < period.end)
+}
+
+fn submissions_of(messages: [Message]) -> List<Submission> {
+  claim is_flattened(result, messages)
+
+  messages.flat_map(message => message.parts.map(sent => {
+    Submission { carrier_id: sent.carrier_id, submitted_at: sent.submitted_at }
+  }))
+}
+
 // Reports on the messages that were accepted in the period. The other messages take part in the
 // matching too, so that their receipts aren't taken for those of a part with the same identifier.
 pub fn audit(
@@ -105,17 +180,36 @@ pub fn audit(
   tables: Tables,
   tolerance: Tolerance,
 ) -> Audit {
-  submissions = messages.flat_map(message => message.parts.map(sent => {
-    Submission { carrier_id: sent.carrier_id, submitted_at: sent.submitted_at }
-  }))
+  // Each of the period's messages has one finding, in order, which is settled by its own receipts.
+  claim result.findings.size == accepted_in(period, messages, messages.size).size
+  claim every k, m in accepted_in(period, messages, messages.size) {
+    is_finding(result.findings[k], m, messages, receipts, tables, tolerance)
+  }
 
+  submissions = submissions_of(messages)
   matched = matching.attach(receipts, submissions, tolerance)
 
   var report = Audit {}, first = 0
-  for message in messages {
+  for m, message in messages {
+    invariant first == offset(messages, m)
+    invariant report.findings.size == accepted_in(period, messages, m).size
+    invariant every k, at in accepted_in(period, messages, m) {
+      is_finding(report.findings[k], at, messages, receipts, tables, tolerance)
+    }
+
     states = matched.states[first..first + message.parts.size]
+    prove every p, state in states { is_settled(state, m, p, messages, receipts, tolerance) } by {
+      settles(state, m, p, messages, submissions, receipts, matched.matches, tolerance)
+    }
+
     first += message.parts.size
-    if period.has(message.accepted_at) { report.findings.push(judge(message, states, tables)) }
+    prove accepted_in(period, messages, m + 1)
+      == accepted_in(period, messages, m) + if period.has(message.accepted_at) { [m] } else { [] }
+    if period.has(message.accepted_at) {
+      finding = judge(message, states, tables)
+      prove is_finding(finding, m, messages, receipts, tables, tolerance)
+      report.findings.push(finding)
+    }
   }
 
   for i, receipt in receipts {

@@ -19,14 +19,14 @@ pub data Matching {
   states: List<State>,   // one for each submission
 }
 
-spec fn could_be_about(receipt: Receipt, submission: Submission, tolerance: Duration) -> Bool {
+pub spec fn could_be_about(receipt: Receipt, submission: Submission, tolerance: Duration) -> Bool {
   receipt.carrier_id == submission.carrier_id
     and (receipt.submitted_at.micros() - submission.submitted_at.micros()).abs()
       <= tolerance.micros()
 }
 
 // A receipt goes to a submission exactly when it could be about that one and no other.
-spec fn is_right(
+pub spec fn is_right(
   found: Match,
   receipt: Receipt,
   submissions: [Submission],
@@ -103,7 +103,7 @@ fn find(receipt: Receipt, submissions: [Submission], order: [Size], tolerance: T
 }
 
 // One of the first `count` receipts went to this submission, and had this status.
-spec fn was_told(
+pub spec fn was_told(
   status: Status,
   at: Int,
   receipts: [Receipt],
@@ -116,7 +116,13 @@ spec fn was_told(
 }
 
 // A submission's state depends only on what its own receipts said, and not on their order.
-spec fn follows(state: State, at: Int, receipts: [Receipt], matches: [Match], count: Int) -> Bool {
+pub spec fn follows(
+  state: State,
+  at: Int,
+  receipts: [Receipt],
+  matches: [Match],
+  count: Int,
+) -> Bool {
   is_state(
     state,
     interim: was_told(:interim, at, receipts, matches, count),
