@@ -103,6 +103,12 @@ spec fn fits(receipt: Receipt, sent: SentPart, tolerance: Duration) -> Bool {
     and (receipt.submitted_at.micros() - sent.submitted_at.micros()).abs() <= tolerance.micros()
 }
 
+spec fn fits_a_part(receipt: Receipt, messages: [Message], tolerance: Duration) -> Bool {
+  any m in 0..messages.size {
+    any p in 0..messages[m].parts.size { fits(receipt, messages[m].parts[p], tolerance) }
+  }
+}
+
 // The receipt fits `messages[m].parts[p]`, and no other part of any message.
 spec fn serves(receipt: Receipt, m: Int, p: Int, messages: [Message], tolerance: Duration) -> Bool {
   0 <= m < messages.size and 0 <= p < messages[m].parts.size and every i in 0..messages.size {
@@ -110,6 +116,39 @@ spec fn serves(receipt: Receipt, m: Int, p: Int, messages: [Message], tolerance:
       fits(receipt, messages[i].parts[j], tolerance) == (i == m and j == p)
     }
   }
+}
+
+spec fn serves_a_part(receipt: Receipt, messages: [Message], tolerance: Duration) -> Bool {
+  any m in 0..messages.size {
+    any p in 0..messages[m].parts.size { serves(receipt, m, p, messages, tolerance) }
+  }
+}
+
+// The period's receipts that fit no part.
+spec fn unknown(
+  period: Period,
+  receipts: [Receipt],
+  messages: [Message],
+  tolerance: Duration,
+) -> [Receipt] {
+  receipts.filter(receipt => {
+    period.start <= receipt.submitted_at < period.end
+      and not fits_a_part(receipt, messages, tolerance)
+  })
+}
+
+// The period's receipts that fit several parts.
+spec fn ambiguous(
+  period: Period,
+  receipts: [Receipt],
+  messages: [Message],
+  tolerance: Duration,
+) -> [Receipt] {
+  receipts.filter(receipt => {
+    period.start <= receipt.submitted_at < period.end
+      and fits_a_part(receipt, messages, tolerance)
+      and not serves_a_part(receipt, messages, tolerance)
+  })
 }
 
 spec fn has_receipt(
@@ -186,6 +225,9 @@ pub fn audit(
     is_finding(result.findings[k], m, messages, receipts, tables, tolerance)
   }
 
+  claim result.unknown_receipts == unknown(period, receipts, messages, tolerance)
+  claim result.ambiguous_receipts == ambiguous(period, receipts, messages, tolerance)
+
   submissions = submissions_of(messages)
   matched = matching.attach(receipts, submissions, tolerance)
 
@@ -213,6 +255,10 @@ pub fn audit(
   }
 
   for i, receipt in receipts {
+    invariant report.unknown_receipts == unknown(period, receipts[..i], messages, tolerance)
+    invariant report.ambiguous_receipts == ambiguous(period, receipts[..i], messages, tolerance)
+
+    proof match_agrees(matched.matches[i], receipt, messages, submissions, tolerance)
     if not period.has(receipt.submitted_at) { continue }
     match matched.matches[i] {
       :only(_) => {}

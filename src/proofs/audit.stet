@@ -100,3 +100,47 @@ proof fn settles(
     matched_is_served(matches[i], receipt, m, p, messages, submissions, tolerance)
   }
 }
+
+proof fn match_agrees(
+  found: Match,
+  receipt: Receipt,
+  messages: [Message],
+  submissions: [Submission],
+  tolerance: Duration,
+) {
+  require is_flattened(submissions, messages),
+    matching.is_right(found, receipt, submissions, tolerance)
+  claim (found is :unknown) == not fits_a_part(receipt, messages, tolerance)
+  claim (found is :only(_)) == serves_a_part(receipt, messages, tolerance)
+
+  if found is :ambiguous {
+    prove any at in 0..submissions.size {
+      matching.could_be_about(receipt, submissions[at], tolerance)
+    }
+
+    prove every at in 0..submissions.size {
+      if matching.could_be_about(receipt, submissions[at], tolerance) {
+        fits_a_part(receipt, messages, tolerance)
+      }
+    } by {
+      m = owner(messages, at, messages.size)
+      prove fits(receipt, messages[m].parts[at - offset(messages, m)], tolerance)
+    }
+
+    prove fits_a_part(receipt, messages, tolerance)
+  }
+
+  prove every m in 0..messages.size {
+    every p in 0..messages[m].parts.size {
+      if serves(receipt, m, p, messages, tolerance) { found is :only(_) }
+    }
+  } by {
+    matched_is_served(found, receipt, m, p, messages, submissions, tolerance)
+  }
+
+  if found is :only(at) {
+    m = owner(messages, at, messages.size)
+    matched_is_served(found, receipt, m, at - offset(messages, m), messages, submissions, tolerance)
+    prove fits(receipt, messages[m].parts[at - offset(messages, m)], tolerance)
+  }
+}
