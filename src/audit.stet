@@ -66,6 +66,7 @@ fn judge(message: Message, states: [State], tables: Tables) -> Finding {
   require states.size == message.parts.size
   claim describes(result, message, tables)
   claim result.attempts.map(attempt => attempt.state) == states
+  claim result.delivered_parts <= states.count(state => state == :delivered)
 
   // Every part has to arrive, whether it's one that the gateway made or one that the text needs.
   claim result.expected_parts == max(message.part_count, result.needed_parts)
@@ -197,6 +198,19 @@ spec fn is_finding(
     }
 }
 
+spec fn is_confirmed(
+  number: Int,
+  message: Message,
+  receipts: [Receipt],
+  tolerance: Duration,
+) -> Bool {
+  any sent in message.parts {
+    sent.number == number and any receipt in receipts {
+      receipt.status == :delivered and fits(receipt, sent, tolerance)
+    }
+  }
+}
+
 // The positions of those of the first `count` messages that were accepted in the period.
 spec fn accepted_in(period: Period, messages: [Message], count: Int) -> [Int] {
   range_list(0, count).filter(m => period.start <= messages[m].accepted_at < period.end)
@@ -228,12 +242,30 @@ pub fn audit(
   claim result.unknown_receipts == unknown(period, receipts, messages, tolerance)
   claim result.ambiguous_receipts == ambiguous(period, receipts, messages, tolerance)
 
+  // No receipt serves two parts, so no more parts are said to have arrived than the carrier
+  // confirmed.
+  claim result.findings.sum(finding => finding.delivered_parts)
+    <= receipts.count(receipt => receipt.status == :delivered)
+
+  // Nobody is told that a message arrived whole unless the carrier confirmed each part of it.
+  claim every k, m in accepted_in(period, messages, messages.size) {
+    if result.findings[k].outcome == :whole {
+      every number in 1..=max(messages[m].part_count, result.findings[k].needed_parts) {
+        is_confirmed(number, messages[m], receipts, tolerance)
+      }
+    }
+  } by {
+    whole_is_confirmed(result.findings[k], m, messages, receipts, tables, tolerance)
+  }
+
   submissions = submissions_of(messages)
   matched = matching.attach(receipts, submissions, tolerance)
 
   var report = Audit {}, first = 0
   for m, message in messages {
     invariant first == offset(messages, m)
+    invariant report.findings.sum(finding => finding.delivered_parts)
+      <= matched.states[..first].count(state => state == :delivered)
     invariant report.findings.size == accepted_in(period, messages, m).size
     invariant every k, at in accepted_in(period, messages, m) {
       is_finding(report.findings[k], at, messages, receipts, tables, tolerance)

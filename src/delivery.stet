@@ -79,10 +79,13 @@ fn has_arrived(attempts: [Attempt], number: Int) -> Bool {
 // A part that arrived twice counts once.
 pub fn count_arrived(attempts: [Attempt], part_count: Size) -> Size {
   claim result == parts_arrived(attempts, part_count)
+  claim result <= attempts.count(attempt => attempt.state == :delivered)
 
   var arrived = 0
   for number in 1..part_count + 1 {
     invariant arrived == parts_arrived(attempts, number - 1)
+    invariant arrived
+      <= attempts.count(attempt => attempt.state == :delivered and attempt.number < number)
 
     if has_arrived(attempts, number) { arrived += 1 }
   }

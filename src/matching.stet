@@ -141,12 +141,18 @@ pub fn attach(receipts: [Receipt], submissions: [Submission], tolerance: Toleran
     follows(state, at, receipts, result.matches, receipts.size)
   }
 
+  // No receipt serves two parts, so there are enough to go round.
+  claim result.states.count(state => state == :delivered)
+    <= receipts.count(receipt => receipt.status == :delivered)
+
   order = index(submissions)
   matches = receipts.map(receipt => find(receipt, submissions, order, tolerance))
 
   var states = List.filled(submissions.size, State.no_receipt)
   for i, found in matches {
     invariant every at, state in states { follows(state, at, receipts, matches, i) }
+    invariant states.count(state => state == :delivered)
+      <= receipts[..i].count(receipt => receipt.status == :delivered)
 
     if found is :only(at) { states[at] = state_after(states[at], receipts[i].status) }
   }

@@ -144,3 +144,20 @@ proof fn match_agrees(
     prove fits(receipt, messages[m].parts[at - offset(messages, m)], tolerance)
   }
 }
+
+proof fn whole_is_confirmed(
+  finding: Finding,
+  m: Int,
+  messages: [Message],
+  receipts: [Receipt],
+  tables: Tables,
+  tolerance: Duration,
+) {
+  require is_finding(finding, m, messages, receipts, tables, tolerance)
+  claim 0 <= m < messages.size
+    and if finding.outcome == :whole {
+      every number in 1..=max(messages[m].part_count, finding.needed_parts) {
+        is_confirmed(number, messages[m], receipts, tolerance)
+      }
+    }
+}
