@@ -20,11 +20,25 @@ pub data CostlyCharacter { character: Char, messages: Size, wording_cost: Shilli
 pub data Customer { name: Text, totals: Totals, costly_characters: List<CostlyCharacter> }
 pub Customer is Json
 
+// Each column counts the messages with that outcome, and each amount is the sum of theirs.
+pub spec fn adds_up(totals: Totals, findings: [Finding]) -> Bool {
+  totals.messages == findings.size
+    and totals.whole == findings.count(finding => finding.outcome == :whole)
+    and totals.partial == findings.count(finding => finding.outcome == :partial)
+    and totals.failed == findings.count(finding => finding.outcome == :failed)
+    and totals.unresolved == findings.count(finding => finding.outcome == :unresolved)
+    and totals.charges.billed == findings.sum(finding => finding.charges.billed)
+    and totals.charges.overcharge == findings.sum(finding => finding.charges.overcharge)
+    and totals.charges.wording_cost == findings.sum(finding => finding.charges.wording_cost)
+}
+
 fn count(findings: [Finding], outcome: Outcome) -> Size {
   findings.count(finding => finding.outcome == outcome)
 }
 
 pub fn totals(findings: [Finding]) -> Totals {
+  claim adds_up(result, findings)
+
   // Every message is in exactly one column.
   claim result.whole + result.partial + result.failed + result.unresolved == findings.size
 
@@ -57,10 +71,49 @@ fn costly_characters(findings: [Finding]) -> List<CostlyCharacter> {
   costs.values().sorted_by(cost => (-cost.wording_cost, cost.character))
 }
 
+// The customer has messages, and the row is made of those and of nobody else's.
+spec fn is_row(customer: Customer, findings: [Finding]) -> Bool {
+  opaque
+  own = findings.filter(finding => finding.customer == customer.name)
+  own.size > 0 and adds_up(customer.totals, own)
+}
+
+// Each customer who has a message has one row, in order of name.
+pub spec fn has_each_customer(customers: [Customer], findings: [Finding]) -> Bool {
+  every customer in customers { is_row(customer, findings) }
+    and every finding in findings {
+      any customer in customers { customer.name == finding.customer }
+    }
+    and every j in 0..customers.size {
+      every i in 0..j { customers[i].name < customers[j].name }
+    }
+}
+
 pub fn by_customer(findings: [Finding]) -> List<Customer> {
-  var customers = findings.group_by(finding => finding.customer).map((name, own) => {
+  claim has_each_customer(result, findings)
+
+  // No message and no shilling is lost between the customers, or counted for two of them.
+  claim result.sum(customer => customer.totals.messages) == findings.size
+  claim result.sum(customer => customer.totals.charges.billed)
+    == findings.sum(finding => finding.charges.billed)
+
+  groups = findings.group_by(finding => finding.customer)
+  var customers = groups.map((name, own) => {
     Customer { name, totals: totals(own), costly_characters: costly_characters(own) }
   })
+
+  prove every customer in customers { is_row(customer, findings) }
+  proof sum_by_groups(findings, finding => finding.customer, groups, _ => 1)
+  proof sum_by_groups(
+    findings,
+    finding => finding.customer,
+    groups,
+    finding => finding.charges.billed.units,
+  )
+  prove customers.sum(customer => customer.totals.messages)
+    == groups.entry_list().sum(entry => entry.value.sum(_ => 1))
+  prove customers.sum(customer => customer.totals.charges.billed.units)
+    == groups.entry_list().sum(entry => entry.value.sum(finding => finding.charges.billed.units))
 
   customers.sort_by(customer => customer.name[..])
   customers
