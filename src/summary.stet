@@ -56,11 +56,52 @@ pub fn totals(findings: [Finding]) -> Totals {
   }
 }
 
+// The entry counts the messages that blame its character, and adds up what their wording cost.
+spec fn is_cost(cost: CostlyCharacter, findings: [Finding]) -> Bool {
+  cost.messages == findings.count(finding => finding.costly_characters.has(cost.character))
+    and cost.wording_cost == findings.sum(finding => {
+      if finding.costly_characters.has(cost.character) { finding.charges.wording_cost } else { 0 }
+    })
+}
+
+pub spec fn blames_once(findings: [Finding]) -> Bool {
+  every finding in findings {
+    finding.costly_characters.all_distinct(character => character)
+  }
+}
+
+// Each character that's blamed has one entry, and no other character has.
+spec fn has_each_cost(costs: [CostlyCharacter], findings: [Finding]) -> Bool {
+  costs.all_distinct(cost => cost.character)
+    and every cost in costs { cost.messages > 0 and is_cost(cost, findings) }
+    and every finding in findings {
+      every character in finding.costly_characters {
+        any cost in costs { cost.character == character }
+      }
+    }
+}
+
 // The costliest comes first.
 fn costly_characters(findings: [Finding]) -> List<CostlyCharacter> {
+  claim if blames_once(findings) { has_each_cost(result, findings) }
+
   var costs = Map<Char, CostlyCharacter>()
-  for finding in findings {
-    for character in finding.costly_characters {
+  for i, finding in findings {
+    invariant if blames_once(findings) {
+      every c: Char { is_tally(costs.get(c), c, findings[..i]) }
+    }
+
+    for j, character in finding.costly_characters {
+      invariant if blames_once(findings) {
+        every c: Char {
+          is_tally(
+            costs.get(c),
+            c,
+            findings[..if finding.costly_characters[..j].has(c) { i + 1 } else { i }],
+          )
+        }
+      }
+
       edit cost =
         costs.get_or_insert(character, CostlyCharacter { character, messages: 0, wording_cost: 0 })
       cost.messages += 1
@@ -71,11 +112,20 @@ fn costly_characters(findings: [Finding]) -> List<CostlyCharacter> {
   costs.values().sorted_by(cost => (-cost.wording_cost, cost.character))
 }
 
+spec fn is_tally(tally: CostlyCharacter?, character: Char, findings: [Finding]) -> Bool {
+  match tally {
+    some(cost) => cost.character == character and cost.messages > 0 and is_cost(cost, findings)
+    none => every finding in findings { not finding.costly_characters.has(character) }
+  }
+}
+
 // The customer has messages, and the row is made of those and of nobody else's.
 spec fn is_row(customer: Customer, findings: [Finding]) -> Bool {
   opaque
   own = findings.filter(finding => finding.customer == customer.name)
-  own.size > 0 and adds_up(customer.totals, own)
+  own.size > 0
+    and adds_up(customer.totals, own)
+    and if blames_once(findings) { has_each_cost(customer.costly_characters, own) }
 }
 
 // Each customer who has a message has one row, in order of name.
