@@ -8,6 +8,10 @@ const kenya_offset: Duration = 3h
 pub data Period { start: Moment, end: Moment }
 
 pub fn kenyan_days(first: time.Date, last: time.Date) -> Period {
+  // A Kenyan day runs from 21:00 UTC on the day before.
+  claim result.start.micros() == first.start_of_day().micros() - 3 * 3_600_000_000
+  claim result.end.micros() == last.start_of_day().micros() + 21 * 3_600_000_000
+
   Period {
     start: first.start_of_day() - kenya_offset,
     end: last.start_of_day() + 24h - kenya_offset,
