@@ -15,6 +15,11 @@ pub fn with_retries(api: web.Client) -> web.Client {
 
 // Returns the items of every page, or fails.
 pub fn read_all<T: Json + Owned>(api: web.Client, path: Url, period: Period) -> List<T> {
+  claim if succeeds { web.Client.get_json never failed }
+  claim if succeeds {
+    any web.Client.get_json<Page<T>>(_, _) returned page { page.next is none }
+  }
+
   first_page: Url = "{path}?from={period.start}&to={period.end}"
   var items = List<T>(), cursor: Text? = none, cursors = Set<Text>()
   loop {

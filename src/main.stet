@@ -8,6 +8,7 @@ import io
 import settings
 import system
 import time
+import web
 import ./audit
 import ./carrier
 import ./gateway
@@ -40,7 +41,40 @@ fn read_tables(file: Path) -> Tables {
   }
 }
 
+// No report is printed from half of the data. Nothing else is printed, apart from the help.
+claim before io.write_stdout(_) {
+  gathering.gather returned _ and web.Client.get_json never failed
+}
+
+claim never uses Stdout except [io.write_stdout, cli.read, cli.report]
+
 fn run(options: Options) {
+  // What's printed is the audit of all that was read, for the days and the tolerance that were
+  // chosen.
+  claim before audit.audit(days, messages, receipts, tables, tolerance) {
+    days == period.kenyan_days(options.day, options.through else options.day)
+      and tolerance == options.tolerance
+      and any read_tables(_) returned supplied { identical(supplied, tables) }
+      and any gathering.gather(_, _, asked, margin) returned records {
+        asked == days
+          and margin == tolerance
+          and messages == records.messages
+          and receipts == records.receipts
+      }
+  }
+
+  claim before io.write_stdout(output) {
+    any audit.audit(_, _, _, _, _) returned report {
+      if options.json {
+        any json_report.write(written) returned text { written == report and text.bytes == output }
+      } else {
+        any text_report.write(written, _) returned text {
+          written == report and text.bytes == output
+        }
+      }
+    }
+  }
+
   tables = read_tables(options.tables.path())
   (our_server, their_server) = (gateway.from_env(), carrier.from_env()) catch e {
     fail Failure.bad_setup("{e}")
