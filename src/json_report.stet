@@ -15,6 +15,14 @@ data Document {
 Document is Json
 
 pub fn write(take report: Audit) -> Text {
+  claim before json.encode<Document>(document) {
+    summary.adds_up(document.totals, (old report).findings)
+      and summary.has_each_customer(document.customers, (old report).findings)
+      and document.messages == (old report).findings
+      and document.unknown_receipts == (old report).unknown_receipts
+      and document.ambiguous_receipts == (old report).ambiguous_receipts
+  }
+
   document = Document {
     totals: summary.totals(report.findings),
     customers: summary.by_customer(report.findings),

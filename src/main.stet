@@ -16,6 +16,7 @@ import ./gathering
 import ./json_report
 import ./matching { Tolerance }
 import ./period
+import ./summary
 import ./text_report
 import ./wording { Tables, TablesFile }
 
@@ -74,6 +75,9 @@ fn run(options: Options) {
       }
     }
   }
+
+  // The sums for each costly character rely on this.
+  claim every audit.audit(_, _, _, _, _) returned report { summary.blames_once(report.findings) }
 
   tables = read_tables(options.tables.path())
   (our_server, their_server) = (gateway.from_env(), carrier.from_env()) catch e {
