@@ -1,3 +1,5 @@
+import ./billing { Charges }
+import ./delivery { Outcome }
 import ./samples { audit_day, receipt, sample_messages, sample_receipts, sent }
 
 test "the whole report" {
@@ -30,6 +32,42 @@ test "the whole report" {
     """
 }
 
+// Every number in it differs from the others, so none can be printed in another's place.
+fn finding_with(outcome: Outcome) -> Finding {
+  Finding {
+    id: "m1",
+    customer: "duka",
+    outcome,
+    encoding: :unicode,
+    needed_parts: 4,
+    expected_parts: 6,
+    delivered_parts: 2,
+    billed_parts: 7,
+    charges: Charges { billed: 0.0007, overcharge: 0.0003, wording_cost: 0.0001 },
+    costly_characters: ['ũ'],
+    attempts: [],
+  }
+}
+
+fn has_row(text: Str, cells: Str) -> Bool {
+  text.lines().any(line => line.words().list().join(" ") == cells)
+}
+
+test "each of a message's numbers is in its own column, however small its overcharge" {
+  text = write(Audit { findings: [finding_with(:partial)] }, lists_messages: true)
+  expect has_row(text, "duka m1 7 4 0.0003")
+  expect has_row(text, "duka U+0169 ũ 1 0.0001")
+  expect has_row(text, "duka m1 partial unicode 2/6 0.0001")
+}
+
+test "each total is in its own column" {
+  counts: List<(Outcome, Size)> = [(:whole, 1), (:partial, 2), (:failed, 3), (:unresolved, 4)]
+  findings = counts.flat_map(((outcome, count)) => List.filled(count, finding_with(outcome)))
+  text = write(Audit { findings }, lists_messages: false)
+  expect has_row(text, "duka 10 1 2 3 4 0.0070 0.0030 0.0010")
+  expect has_row(text, "(all) 10 1 2 3 4 0.0070 0.0030 0.0010")
+}
+
 test "each kind of unused receipt has its own count" {
   report = audit_day(
     [sent("m1", "hi", 1h, ["1"]), sent("m2", "hi", 1h, ["1"])],
@@ -51,4 +89,9 @@ test "nothing that a customer writes can control the terminal" {
   message = sent("m\u{1b}", "a".repeat(100) + "\u{1b}", 1h, ["1", "2", "3"], customer: "\u{1b}[2J")
   text = write(audit_day([message], []), lists_messages: true)
   expect text.contains("U+001B") and not text.contains("\u{1b}")
+}
+
+test describe {
+  'ũ'      => "U+0169 ũ"
+  '\u{1b}' => "U+001B"
 }
