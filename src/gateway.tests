@@ -45,3 +45,18 @@ test "a message that makes no sense is refused" {
   expect refusal([good.replace("0.8000", "0.80001")]).contains("price_per_part")
   expect refusal([`{}`]).contains("items")
 }
+
+test "a number may reach its limit, but not pass it" {
+  (field, usual, last_good, first_bad) = each(
+    ("number", "1", "1", "0"),
+    ("part_count", "1", "255", "256"),
+    ("billed_parts", "1", "65535", "65536"),
+    ("billed_parts", "1", "0", "-1"),
+    ("price_per_part", "0.8000", "1000", "1000.0001"),
+    ("price_per_part", "0.8000", "0", "-0.0001"),
+  )
+  good = page([sent("a", "hi", 1h, ["1"])])
+  key = "\"{field}\":"
+  expect refusal([good.replace(key + usual, key + last_good)]) == "accepted"
+  expect refusal([good.replace(key + usual, key + first_bad)]).contains(field)
+}

@@ -82,14 +82,15 @@ Servers is Peers {
 
 with Peers = Servers { messages: sample_messages(), receipts: sample_receipts() }
 
-fn with_servers(scene: fn()) {
+fn with_servers(without: Str = "", scene: fn()) {
   variables: [Str] = [
     "GATEWAY_URL={peer_address("gateway")}",
     "GATEWAY_TOKEN=gateway-token",
     "CARRIER_URL={peer_address("carrier")}",
     "CARRIER_TOKEN=carrier-token",
   ]
-  scenarios.run(main, autostart: false, settings: variables, () => {
+  settings = variables.filter(variable => variable.cut('=').0 != without)
+  scenarios.run(main, autostart: false, settings: settings, () => {
     write_file("gsm.json", gsm_json)
     scene()
   })
@@ -193,7 +194,7 @@ test "whatever fails, it prints the whole report or none of it" {
 test "a server that keeps failing is tried four times, and named" {
   with_servers(() => {
     name = each("gateway", "carrier")
-    set_peer(name, :status(503))
+    set_peer(name, :status(each(429, 500, 502, 503, 504)))
     since = checkpoint()
     run = run_day()
     expect run.exit_code == 1
@@ -202,6 +203,17 @@ test "a server that keeps failing is tried four times, and named" {
     expect since.outgoing_calls(
       if name == "gateway" { "GET /messages" } else { "GET /receipts" }
     ).size == 4
+  })
+}
+
+test "a server has 30 s to answer" {
+  with_servers(() => {
+    name = each("gateway", "carrier")
+    set_peer_behavior(name, Behavior { delay: 29s })
+    expect run_day() == CommandResult { stdout: sample_report() }
+
+    set_peer_behavior(name, Behavior { delay: 31s })
+    expect run_day() is CommandResult { exit_code: 1, stdout: "", .. }
   })
 }
 
@@ -232,6 +244,14 @@ test "bad options and tables are refused before any call" {
     }
 
     expect since.outgoing_calls("GET").is_empty()
+  })
+}
+
+test "a missing setting is named, and ends the run with 2" {
+  missing = each("GATEWAY_URL", "GATEWAY_TOKEN", "CARRIER_URL", "CARRIER_TOKEN")
+  with_servers(without: missing, () => {
+    run = run_day()
+    expect run.exit_code == 2 and run.stdout == "" and run.stderr.contains(missing)
   })
 }
 

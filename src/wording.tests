@@ -11,6 +11,24 @@ test "the supplied tables have GSM's 127 basic characters and its 10 extension c
   expect measure(each("`", "\t", "ç", "’", "ũ")).encoding == :unicode
 }
 
+// GSM 03.38's default alphabet, in the standard's rows of 16, without its escape code.
+const gsm_rows: List<Text> = [
+  "@£$¥èéùìòÇ\nØø\rÅå",
+  "Δ_ΦΓΛΩΠΨΣΘΞÆæßÉ",
+  ` !"#¤%&'()*+,-./`,
+  "0123456789:;<=>?",
+  "¡ABCDEFGHIJKLMNO",
+  "PQRSTUVWXYZÄÖÑÜ§",
+  "¿abcdefghijklmno",
+  "pqrstuvwxyzäöñüà",
+]
+
+test "the supplied tables have the standard's own characters" {
+  widths = gsm_tables().widths
+  expect gsm_rows.join("").chars.all(character => widths.get(character) == 1)
+  expect ("\u{c}" + `^{}\[~]|€`).chars.all(character => widths.get(character) == 2)
+}
+
 test "one curly quote turns one part into three" {
   expect measure(letters(159) + "'")
     == Measure { encoding: :gsm, parts: 1, plain_parts: 1, costly_characters: [] }
