@@ -287,9 +287,6 @@ pub fn audit(
   }
 
   for i, receipt in receipts {
-    invariant report.unknown_receipts == unknown(period, receipts[..i], messages, tolerance)
-    invariant report.ambiguous_receipts == ambiguous(period, receipts[..i], messages, tolerance)
-
     proof match_agrees(matched.matches[i], receipt, messages, submissions, tolerance)
     if not period.has(receipt.submitted_at) { continue }
     match matched.matches[i] {

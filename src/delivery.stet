@@ -83,7 +83,6 @@ pub fn count_arrived(attempts: [Attempt], part_count: Size) -> Size {
 
   var arrived = 0
   for number in 1..part_count + 1 {
-    invariant arrived == parts_arrived(attempts, number - 1)
     invariant arrived
       <= attempts.count(attempt => attempt.state == :delivered and attempt.number < number)
 

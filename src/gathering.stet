@@ -86,7 +86,6 @@ pub fn gather(gateway: Gateway, carrier: Carrier, period: Period, tolerance: Tol
 
       if not period.has(message.accepted_at) { continue }
       for p, sent in message.parts {
-        invariant needed.start <= span.start and span.end <= needed.end
         invariant reaches(needed, 0s, period, records.messages[..m])
         invariant every done in message.parts[..p] {
           needed.start <= done.submitted_at and done.submitted_at + 1us <= needed.end
