@@ -63,21 +63,50 @@ null or missing. demo/day.json shows the items.
   `EXPIRED`, `REJECTD` and `DELETED` mean failed. `ENROUTE`, `ACCEPTD` and `UNKNOWN` settle nothing.
 
 ## What's proved, and what's tested
-Proved:
-- Given its characters' widths, a text is cut between characters, into parts that fit and that hold
-  all of it, and no other cut takes fewer. Finding the widths and the encoding is only tested.
-- A receipt goes to a part exactly when it fits that part and no other of those that were read.
-  That enough is read from the servers is only tested.
-- A submission is delivered exactly when one of its own receipts says so and none says that it
-  failed, and the other way round for failed. So neither order nor a late interim receipt matters.
-- Given its parts' states, a message is whole exactly when every part was delivered. Handing each
-  message its own parts' states, and telling the other three outcomes apart, are only tested.
-- Given the counts of parts, a message's bill less its overcharge is the price of the parts that were
-  both billed and needed. Its overcharge and wording are never negative, and together never exceed
-  its bill.
+The proofs start from the records as they were decoded and the tables as they were supplied. They end
+at the values that the two output formats are written from.
 
-Also only tested: which characters are blamed, the customers' totals, the two output formats, paging,
-and that a failing server never leads to half a report. What the servers send is checked as it's read.
+Proved of parts and money:
+- A text goes in GSM exactly when the tables list all its characters. There an extension character
+  takes two units, and in Unicode one beyond U+FFFF does, as most emoji are.
+- The parts that a message is said to need are the fewest that hold its text, cut between characters.
+- Its bill, overcharge and wording are as defined above, from its own text, price and billed parts.
+  The last two are never negative, and together never exceed the bill.
+- Characters are blamed exactly when the wording cost something. They're in the text, none is basic,
+  and replacing them saves every part that the wording added. That an extension character isn't
+  blamed needlessly is only tested.
+
+Proved of deliveries:
+- Each message that was read, and was accepted in the chosen days, is reported once, and no other is.
+- A part is settled by just those receipts that fit it and no other part that was read. A submission
+  is delivered exactly when one of those says so and none says that it failed, and the other way round
+  for failed. So neither order nor a late interim receipt matters.
+- A message is whole, partial, failed or unresolved as defined above, by its own parts. It's never
+  whole without a delivery receipt for each part, and a report never counts more parts as arrived than
+  it read delivery receipts.
+- The unused receipts are exactly those of the chosen days that fit no part, or several.
+
+Proved of the totals:
+- Each customer who has a message has one row, whose columns count and add up their own messages and
+  nobody else's. So do the figures for each costly character. The overall totals cover every message.
+
+Proved of a run:
+- The carrier is asked for the days and for every part of their messages, with the tolerance on each
+  side, and the gateway for twice that, so that any rival for a receipt is asked for too. The receipts
+  that are used were read before the messages.
+- A report is printed only after both lists were read to a last page, with no page that failed. It's
+  written from the audit of those lists, with the chosen days and tolerance.
+
+Only tested:
+- That a run succeeds when the servers answer well, and its exit code when they don't.
+- Putting times and cursors in a request, joining the pages, retries, and the carrier's status words.
+- The text report, down to which number goes in which column, the JSON's spelling, and the order of
+  the costly characters.
+- That tables/gsm.json is GSM's alphabet.
+
+Checked at run time: the options, the tables file and each record, as they're read. Arithmetic that
+overflowed would stop the run, and not give a wrong total. Nothing checks that a server lists all that
+it was asked for.
 
 Everything is held in memory. A day of a million messages and five million receipts took 15 s of
 processor time and 1.1 GB.

@@ -133,6 +133,9 @@ pub fn Tables.measure(self, text: Str) -> Measure {
   }
 
   costly_characters = costly.keys()
+
+  // With the blamed characters replaced, the text is either plain, or has only extension characters
+  // that add no part.
   prove every c: Char { costly_characters.has(c) == costly.has(c) }
   prove costly_characters.all_distinct(c => c)
   spec plain = characters.map(_ => Width(1))
