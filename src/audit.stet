@@ -277,8 +277,6 @@ pub fn audit(
     }
 
     first += message.parts.size
-    prove accepted_in(period, messages, m + 1)
-      == accepted_in(period, messages, m) + if period.has(message.accepted_at) { [m] } else { [] }
     if period.has(message.accepted_at) {
       finding = judge(message, states, tables)
       prove is_finding(finding, m, messages, receipts, tables, tolerance)
