@@ -1,4 +1,4 @@
-import ./samples { audit_day, receipt, sent }
+import ./samples { audit_day, midnight, receipt, sent }
 
 test "each message gets its own parts' receipts" {
   long = "a".repeat(200)
@@ -38,4 +38,20 @@ test "yesterday's message isn't reported, but today's can't take its receipt" {
 test "only the period's own stray receipts are reported" {
   report = audit_day([], [receipt("1", -1s), receipt("2", 0s), receipt("3", 24h)])
   expect report == Audit { unknown_receipts: [receipt("2", 0s)] }
+}
+
+// A message of one part, which got the same identifier each time that it was submitted.
+fn tried_at(times: [Duration]) -> Message {
+  parts =
+    times.map(time => SentPart { number: 1, carrier_id: "1", submitted_at: midnight() + time })
+  Message { ..sent("m1", "hi", 1h, ["1"]), parts }
+}
+
+test "a part that's sent again under the same identifier doesn't lose its delivery receipt" {
+  message = tried_at([1h, 1h + each(0s, 30s, 2m)])
+  expect audit_day([message], [receipt("1", 1h)]).findings[0].outcome == :whole
+
+  report = audit_day([message], [receipt("1", 1h), receipt("1", 1h, :failed)])
+  expect report.findings[0] is Finding { outcome: :whole, delivered_parts: 1, .. }
+  expect report.ambiguous_receipts == [receipt("1", 1h, :failed)]
 }
