@@ -211,6 +211,31 @@ spec fn is_confirmed(
   }
 }
 
+// The carrier said that this part was delivered, and can't have meant any other. It never said that
+// a try of it failed.
+spec fn is_beyond_doubt(
+  number: Int,
+  m: Int,
+  messages: [Message],
+  receipts: [Receipt],
+  tolerance: Duration,
+) -> Bool {
+  any receipt in receipts {
+    receipt.status == :delivered
+      and any sent in messages[m].parts { fits(receipt, sent, tolerance) }
+      and every i, message in messages {
+        every sent in message.parts {
+          if fits(receipt, sent, tolerance) { i == m and sent.number == number }
+        }
+      }
+  }
+    and every sent in messages[m].parts {
+      every receipt in receipts {
+        not (sent.number == number and receipt.status == :failed and fits(receipt, sent, tolerance))
+      }
+    }
+}
+
 // The positions of those of the first `count` messages that were accepted in the period.
 spec fn accepted_in(period: Period, messages: [Message], count: Int) -> [Int] {
   range_list(0, count).filter(m => period.start <= messages[m].accepted_at < period.end)
@@ -256,6 +281,16 @@ pub fn audit(
     }
   } by {
     whole_is_confirmed(result.findings[k], m, messages, receipts, tables, tolerance)
+  }
+
+  // Nobody is left in doubt about a message if the carrier left none, however often its parts were
+  // sent.
+  claim every k, m in accepted_in(period, messages, messages.size) {
+    if every number in 1..=max(messages[m].part_count, result.findings[k].needed_parts) {
+      is_beyond_doubt(number, m, messages, receipts, tolerance)
+    } {
+      result.findings[k].outcome == :whole
+    }
   }
 
   submissions = submissions_of(messages)
