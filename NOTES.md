@@ -6,8 +6,8 @@
   submitted, as SMPP's do. The time of delivery can't tell two uses of an identifier apart, since a
   phone may be off for days.
 - **Is a message partial if none of it arrived?** We count it in a fourth column, "failed".
-- **What if the carrier says that one part was both delivered and failed?** We believe neither, and
-  the part is unresolved.
+- **What if the carrier says that one part was both delivered and failed?** If both receipts go to
+  one try, we believe neither. A failure that could be about another try doesn't undo a delivery.
 - **What is wording compared with?** With a text of as many characters that all take one unit.
 
 ## Rules that must always hold
@@ -25,6 +25,7 @@
 - The parts that have to arrive are those that the gateway made or those that the tables call for,
   whichever are more. A part that was never submitted is unresolved, not failed.
 - A part that was submitted again is delivered if any try was, and failed only if every try failed.
+  Tries that no receipt can tell apart never count as failed, since one failure may be listed twice.
 - A failed message is billed like any other. Billing too few parts offsets no overcharge.
 - An empty text takes one part.
 - A character is blamed only if its message was billed more for its wording. In a Unicode text,

@@ -25,7 +25,7 @@ Build it, and try it against stand-ins for the two servers:
     Baraka School  U+0169 ũ          1   0.8000
 
     Receipts that fit no part: 1
-    Receipts that fit several parts, and weren't used: 0
+    Receipts that fit several parts or tries, and weren't used: 0
 
 For real use, set `GATEWAY_URL`, `GATEWAY_TOKEN`, `CARRIER_URL` and `CARRIER_TOKEN`, and run the
 program by itself. Days are in Kenyan time.
@@ -45,7 +45,8 @@ file, and 3 if the output was lost.
 - A message is **whole** if every part was delivered, **failed** if every part failed, **partial**
   if one was delivered and another failed, and otherwise **unresolved**.
 - A receipt goes to the part with its identifier that was submitted within the tolerance of the time
-  that it gives. If there are several such parts, it goes to none.
+  that it gives. If there are several such parts, it goes to none. If it fits several tries of one
+  part, it's used only if it says "delivered", and goes to the last of them.
 - **Overcharge** is the price of the parts that were billed but not needed.
 - **Wording** is the price of the parts that were billed and needed, but that a text of as many basic
   characters wouldn't need. A message with two costly characters is listed in full under both.
@@ -78,13 +79,15 @@ Proved of parts and money:
 
 Proved of deliveries:
 - Each message that was read, and was accepted in the chosen days, is reported once, and no other is.
-- A part is settled by just those receipts that fit it and no other part that was read. A submission
-  is delivered exactly when one of those says so and none says that it failed, and the other way round
-  for failed. So neither order nor a late interim receipt matters.
+- Receipts go to the parts that were read by the rule above. A try is delivered exactly when one of its
+  receipts says so and none says that it failed, and the other way round for failed. So neither order
+  nor a late interim receipt matters.
 - A message is whole, partial, failed or unresolved as defined above, by its own parts. It's never
   whole without a delivery receipt for each part, and a report never counts more parts as arrived than
   it read delivery receipts.
-- The unused receipts are exactly those of the chosen days that fit no part, or several.
+- A message is always whole if each part has a delivery receipt that fits no other part, and no receipt
+  of failure fits any of them.
+- The unused receipts are exactly those of the chosen days that go to no part.
 
 Proved of the totals:
 - Each customer who has a message has one row, whose columns count and add up their own messages and

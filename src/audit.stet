@@ -1,7 +1,7 @@
 // Puts the rules together: what became of each message of a period, and what it cost.
 import ./billing { Charges }
 import ./delivery { Attempt, Outcome, State, Status }
-import ./matching { Match, Receipt, Submission, Tolerance }
+import ./matching { Match, PartId, Receipt, Submission, Tolerance }
 import ./message { Message, SentPart }
 import ./period { Period }
 import ./wording { Encoding, Tables }
@@ -26,7 +26,7 @@ pub data Finding {
 pub data Audit {
   findings: List<Finding> = [],
   unknown_receipts: List<Receipt> = [],    // these fit no part
-  ambiguous_receipts: List<Receipt> = [],  // these fit several
+  ambiguous_receipts: List<Receipt> = [],  // these fit several parts or tries
 }
 
 // The finding's parts and money come from this message's own text, price and bill.
@@ -110,13 +110,26 @@ spec fn fits_a_part(receipt: Receipt, messages: [Message], tolerance: Duration) 
   }
 }
 
-// The receipt fits `messages[m].parts[p]`, and no other part of any message.
+// `tries[j]` is of the same part as `tries[p]`, and was submitted first or else is listed first.
+spec fn is_earlier_try(j: Int, p: Int, tries: [SentPart]) -> Bool {
+  tries[j].number == tries[p].number
+    and tries[j].submitted_at <= tries[p].submitted_at
+    and (tries[j].submitted_at < tries[p].submitted_at or j < p)
+}
+
+// The receipt fits `messages[m].parts[p]`, and no other part of any message. Only one that says
+// "delivered" may fit earlier tries of that part too.
 spec fn serves(receipt: Receipt, m: Int, p: Int, messages: [Message], tolerance: Duration) -> Bool {
-  0 <= m < messages.size and 0 <= p < messages[m].parts.size and every i in 0..messages.size {
-    every j in 0..messages[i].parts.size {
-      fits(receipt, messages[i].parts[j], tolerance) == (i == m and j == p)
+  0 <= m < messages.size
+    and 0 <= p < messages[m].parts.size
+    and fits(receipt, messages[m].parts[p], tolerance)
+    and every i in 0..messages.size {
+      every j in 0..messages[i].parts.size {
+        if fits(receipt, messages[i].parts[j], tolerance) and (i != m or j != p) {
+          receipt.status == :delivered and i == m and is_earlier_try(j, p, messages[m].parts)
+        }
+      }
     }
-  }
 }
 
 spec fn serves_a_part(receipt: Receipt, messages: [Message], tolerance: Duration) -> Bool {
@@ -138,7 +151,7 @@ spec fn unknown(
   })
 }
 
-// The period's receipts that fit several parts.
+// The period's receipts that fit a part, but serve none.
 spec fn ambiguous(
   period: Period,
   receipts: [Receipt],
@@ -211,8 +224,24 @@ spec fn is_confirmed(
   }
 }
 
-// The carrier said that this part was delivered, and can't have meant any other. It never said that
-// a try of it failed.
+// The receipt says that this part of `messages[m]` was delivered, and can't mean any other.
+spec fn confirms_only(
+  receipt: Receipt,
+  number: Int,
+  m: Int,
+  messages: [Message],
+  tolerance: Duration,
+) -> Bool {
+  receipt.status == :delivered
+    and any sent in messages[m].parts { fits(receipt, sent, tolerance) }
+    and every i, message in messages {
+      every sent in message.parts {
+        if fits(receipt, sent, tolerance) { i == m and sent.number == number }
+      }
+    }
+}
+
+// The carrier confirmed this part, and never said that a try of it failed.
 spec fn is_beyond_doubt(
   number: Int,
   m: Int,
@@ -220,15 +249,7 @@ spec fn is_beyond_doubt(
   receipts: [Receipt],
   tolerance: Duration,
 ) -> Bool {
-  any receipt in receipts {
-    receipt.status == :delivered
-      and any sent in messages[m].parts { fits(receipt, sent, tolerance) }
-      and every i, message in messages {
-        every sent in message.parts {
-          if fits(receipt, sent, tolerance) { i == m and sent.number == number }
-        }
-      }
-  }
+  any receipt in receipts { confirms_only(receipt, number, m, messages, tolerance) }
     and every sent in messages[m].parts {
       every receipt in receipts {
         not (sent.number == number and receipt.status == :failed and fits(receipt, sent, tolerance))
@@ -244,9 +265,17 @@ spec fn accepted_in(period: Period, messages: [Message], count: Int) -> [Int] {
 fn submissions_of(messages: [Message]) -> List<Submission> {
   claim is_flattened(result, messages)
 
-  messages.flat_map(message => message.parts.map(sent => {
-    Submission { carrier_id: sent.carrier_id, submitted_at: sent.submitted_at }
-  }))
+  var submissions = List<Submission>()
+  for m, message in messages {
+    invariant is_flattened(submissions, messages[..m])
+
+    submissions.append(message.parts.map(sent => {
+      part = PartId { message: m, number: sent.number }
+      Submission { part, carrier_id: sent.carrier_id, submitted_at: sent.submitted_at }
+    }))
+  }
+
+  submissions
 }
 
 // Reports on the messages that were accepted in the period. The other messages take part in the
@@ -291,6 +320,8 @@ pub fn audit(
     } {
       result.findings[k].outcome == :whole
     }
+  } by {
+    undoubted_is_whole(result.findings[k], m, messages, receipts, tables, tolerance)
   }
 
   submissions = submissions_of(messages)

@@ -55,3 +55,13 @@ test "a part that's sent again under the same identifier doesn't lose its delive
   expect report.findings[0] is Finding { outcome: :whole, delivered_parts: 1, .. }
   expect report.ambiguous_receipts == [receipt("1", 1h, :failed)]
 }
+
+test "one failure doesn't stand for two tries, and two don't hide a delivery" {
+  message = tried_at([1h, 1h + 3m])
+  expect audit_day([message], [receipt("1", 1h + 90s, :failed)]).findings[0].outcome == :unresolved
+
+  failures = [receipt("1", 1h, :failed), receipt("1", 1h + 3m, :failed)]
+  expect audit_day([message], failures).findings[0].outcome == :failed
+  expect audit_day([message], failures + [receipt("1", 1h + 90s)]).findings[0].outcome
+    == :unresolved
+}

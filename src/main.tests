@@ -318,26 +318,43 @@ fn fits(told: Receipt, tried: SentPart) -> Bool {
   told.carrier_id == tried.carrier_id and (told.submitted_at - tried.submitted_at).abs() <= 2m
 }
 
-fn count_fits(told: Receipt, messages: [Message]) -> Int {
-  messages.sum(message => message.parts.count(tried => fits(told, tried)))
+// A try is named by its message's position and its own.
+type TryAt = (Int, Int)
+
+fn tries_that_fit(told: Receipt, messages: [Message]) -> List<TryAt> {
+  var found = List<TryAt>()
+  for m, message in messages {
+    for p, tried in message.parts {
+      if fits(told, tried) { found.push((m, p)) }
+    }
+  }
+
+  found
 }
 
-// Returns the final status of a submission, if its own receipts agree on one.
-fn model_verdict(tried: SentPart, messages: [Message], receipts: [Receipt]) -> Status? {
-  finals = receipts.filter(told => {
-    told.status != :interim and fits(told, tried) and count_fits(told, messages) == 1
-  })
+fn model_owner(told: Receipt, messages: [Message]) -> TryAt? {
+  tries = tries_that_fit(told, messages)
+  parts = Set.of(tries.map(((m, p)) => (m, messages[m].parts[p].number)))
+  if parts.size > 1 or (tries.size > 1 and told.status != :delivered) { return none }
+  try tries.sorted_by(((m, p)) => messages[m].parts[p].submitted_at).last()
+}
 
+// Returns the final status of a try, if its own receipts agree on one.
+fn model_verdict(at: TryAt, messages: [Message], receipts: [Receipt]) -> Status? {
+  finals = receipts.filter(told => told.status != :interim and model_owner(told, messages) == at)
   first = try finals.first()
   if finals.all(told => told.status == first.status) { first.status } else { none }
 }
 
-fn model_outcome(message: Message, messages: [Message], receipts: [Receipt]) -> Str {
+fn model_outcome(m: Int, messages: [Message], receipts: [Receipt]) -> Str {
+  message = messages[m]
   var arrived = 0, lost = 0
   for number in 1..=message.part_count {
-    verdicts = message.parts
-      .filter(tried => tried.number == number)
-      .map(tried => model_verdict(tried, messages, receipts))
+    var verdicts = List<Status?>()
+    for p, tried in message.parts {
+      if tried.number == number { verdicts.push(model_verdict((m, p), messages, receipts)) }
+    }
+
     if verdicts.any(verdict => verdict == :delivered) { arrived += 1 }
     if verdicts.size > 0 and verdicts.all(verdict => verdict == :failed) { lost += 1 }
   }
@@ -360,12 +377,14 @@ test "the outcomes and the unused receipts agree with the model" (drawn: DrawnDa
     expect report.at("messages")
         .items()
         .map(found => "{found.at("id").text()} {found.at("outcome").text()}")
-      == messages
-        .filter(message => is_in_day(message.accepted_at))
-        .map(message => "{message.id} {model_outcome(message, messages, receipts)}")
+      == List
+        .filled_by(messages.size, m => m)
+        .filter(m => is_in_day(messages[m].accepted_at))
+        .map(m => "{messages[m].id} {model_outcome(m, messages, receipts)}")
 
-    fit_counts =
-      receipts.filter(told => is_in_day(told.submitted_at)).map(told => count_fits(told, messages))
+    fit_counts = receipts
+      .filter(told => is_in_day(told.submitted_at) and model_owner(told, messages) is none)
+      .map(told => tries_that_fit(told, messages).size)
     expect report.at("unknown_receipts").items().count() == fit_counts.count(count => count == 0)
     expect report.at("ambiguous_receipts").items().count() == fit_counts.count(count => count > 1)
   })

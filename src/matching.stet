@@ -2,8 +2,11 @@
 // also has to agree with its part on when that was submitted.
 import ./delivery { State, Status, is_state, state_after }
 
-// A part's handover to the carrier: the identifier that it was given, and the gateway's time.
-pub data Submission { carrier_id: Text, submitted_at: Moment }
+// `message` is a position in the list of messages.
+pub data PartId { message: Size, number: Int }
+
+// One try of a part: the identifier that the carrier gave it, and the gateway's time.
+pub data Submission { part: PartId, carrier_id: Text, submitted_at: Moment }
 
 // `submitted_at` is by the carrier's clock, and may be rounded to the minute.
 pub data Receipt { carrier_id: Text, submitted_at: Moment, status: Status }
@@ -25,7 +28,31 @@ pub spec fn could_be_about(receipt: Receipt, submission: Submission, tolerance: 
       <= tolerance.micros()
 }
 
-// A receipt goes to a submission exactly when it could be about that one and no other.
+// The two are of the same part, and the one at `i` was submitted first or else is listed first.
+pub spec fn is_earlier_try(i: Int, at: Int, submissions: [Submission]) -> Bool {
+  submissions[i].part == submissions[at].part
+    and submissions[i].submitted_at <= submissions[at].submitted_at
+    and (submissions[i].submitted_at < submissions[at].submitted_at or i < at)
+}
+
+// A receipt goes to a submission if it could be about that one and no other. One that says
+// "delivered" may also fit earlier tries of the same part, since the part arrived whichever it
+// means. A failure can't be shared like that, because another try may still arrive.
+pub spec fn goes_to(
+  receipt: Receipt,
+  at: Int,
+  submissions: [Submission],
+  tolerance: Duration,
+) -> Bool {
+  0 <= at < submissions.size
+    and could_be_about(receipt, submissions[at], tolerance)
+    and every i, other in submissions {
+      if i != at and could_be_about(receipt, other, tolerance) {
+        receipt.status == :delivered and is_earlier_try(i, at, submissions)
+      }
+    }
+}
+
 pub spec fn is_right(
   found: Match,
   receipt: Receipt,
@@ -33,9 +60,7 @@ pub spec fn is_right(
   tolerance: Duration,
 ) -> Bool {
   match found {
-    :only(at) => at < submissions.size and every i, submission in submissions {
-      could_be_about(receipt, submission, tolerance) == (i == at)
-    }
+    :only(at) => goes_to(receipt, at, submissions, tolerance)
     :unknown => every submission in submissions {
       not could_be_about(receipt, submission, tolerance)
     }
@@ -44,23 +69,28 @@ pub spec fn is_right(
         i != j
           and could_be_about(receipt, submissions[i], tolerance)
           and could_be_about(receipt, submissions[j], tolerance)
+          and (receipt.status != :delivered or submissions[i].part != submissions[j].part)
       }
     }
   }
 }
 
-fn Submission.is_before(self, other: Submission) -> Bool {
-  if @carrier_id != other.carrier_id { return @carrier_id < other.carrier_id }
-  @submitted_at < other.submitted_at
+// Compares two positions by identifier, then by time, and then as they're listed.
+fn is_before(a: Size, b: Size, submissions: [Submission]) -> Bool {
+  one = submissions[a]
+  other = submissions[b]
+  if one.carrier_id != other.carrier_id { return one.carrier_id < other.carrier_id }
+  if one.submitted_at != other.submitted_at { return one.submitted_at < other.submitted_at }
+  a < b
 }
 
-// `order` has the position of each submission once, sorted by identifier and then by time.
+// `order` has the position of each submission once, and is sorted.
 spec fn is_index(order: [Size], submissions: [Submission]) -> Bool {
   every at in order { at < submissions.size }
     and every at in 0..submissions.size { order.has(at) }
     and every j in 0..order.size {
       every i in 0..j {
-        order[i] != order[j] and not submissions[order[j]].is_before(submissions[order[i]])
+        order[i] != order[j] and not is_before(order[j], order[i], submissions)
       }
     }
 }
@@ -69,7 +99,7 @@ fn index(submissions: [Submission]) -> List<Size> {
   claim is_index(result, submissions)
 
   var order: List<Size> = List.filled_by(submissions.size, at => at)
-  order.sort_with((a, b) => submissions[a].is_before(submissions[b]))
+  order.sort_with((a, b) => is_before(a, b, submissions))
   order
 }
 
@@ -94,12 +124,19 @@ fn find(receipt: Receipt, submissions: [Submission], order: [Size], tolerance: T
     return :unknown
   }
 
-  next = first + 1
-  if next < order.size and side(submissions[order[next]], receipt, tolerance) == :among {
-    return :ambiguous
+  part = submissions[order[first]].part
+  var last = first
+  while last + 1 < order.size and side(submissions[order[last + 1]], receipt, tolerance) == :among {
+    invariant first <= last < order.size
+    invariant side(submissions[order[last]], receipt, tolerance) == :among
+    invariant last == first or receipt.status == :delivered
+    invariant every i in first..=last { submissions[order[i]].part == part }
+
+    last += 1
+    if receipt.status != :delivered or submissions[order[last]].part != part { return :ambiguous }
   }
 
-  :only(order[first])
+  :only(order[last])
 }
 
 // One of the first `count` receipts went to this submission, and had this status.

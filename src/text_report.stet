@@ -89,7 +89,7 @@ fn messages(findings: [Finding]) -> Text {
 fn unused_receipts(report: Audit) -> Text {
   """
     Receipts that fit no part: {report.unknown_receipts.size}
-    Receipts that fit several parts, and weren't used: {report.ambiguous_receipts.size}
+    Receipts that fit several parts or tries, and weren't used: {report.ambiguous_receipts.size}
 
     """
 }

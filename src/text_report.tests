@@ -27,7 +27,7 @@ test "the whole report" {
     duka      m4       unresolved  gsm           0/1   0.0000
 
     Receipts that fit no part: 1
-    Receipts that fit several parts, and weren't used: 0
+    Receipts that fit several parts or tries, and weren't used: 0
 
     """
 }
@@ -75,7 +75,7 @@ test "each kind of unused receipt has its own count" {
   )
   expect write(report, lists_messages: false).ends_with("""
     Receipts that fit no part: 3
-    Receipts that fit several parts, and weren't used: 2
+    Receipts that fit several parts or tries, and weren't used: 2
 
     """)
 }

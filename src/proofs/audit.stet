@@ -11,6 +11,8 @@ spec fn is_flattened(submissions: [Submission], messages: [Message]) -> Bool {
   submissions.size == offset(messages, messages.size) and every m in 0..messages.size {
     every p in 0..messages[m].parts.size {
       0 <= offset(messages, m) + p < submissions.size
+        and submissions[offset(messages, m) + p].part.message == m
+        and submissions[offset(messages, m) + p].part.number == messages[m].parts[p].number
         and submissions[offset(messages, m) + p].carrier_id == messages[m].parts[p].carrier_id
         and submissions[offset(messages, m) + p].submitted_at == messages[m].parts[p].submitted_at
     }
@@ -53,10 +55,15 @@ proof fn matched_is_served(
     == serves(receipt, m, p, messages, tolerance)
 
   here = offset(messages, m) + p
-  if found is :only(at) and at == here {
+  prove (found is :only(at) and at == here)
+    == matching.goes_to(receipt, here, submissions, tolerance)
+
+  if matching.goes_to(receipt, here, submissions, tolerance) {
     prove every i in 0..messages.size {
       every j in 0..messages[i].parts.size {
-        fits(receipt, messages[i].parts[j], tolerance) == (i == m and j == p)
+        if fits(receipt, messages[i].parts[j], tolerance) and (i != m or j != p) {
+          receipt.status == :delivered and i == m and is_earlier_try(j, p, messages[m].parts)
+        }
       }
     } by {
       messages_do_not_overlap(messages, i, m)
@@ -65,7 +72,9 @@ proof fn matched_is_served(
 
   if serves(receipt, m, p, messages, tolerance) {
     prove every at in 0..submissions.size {
-      matching.could_be_about(receipt, submissions[at], tolerance) == (at == here)
+      if at != here and matching.could_be_about(receipt, submissions[at], tolerance) {
+        receipt.status == :delivered and matching.is_earlier_try(at, here, submissions)
+      }
     } by {
       i = owner(messages, at, messages.size)
       prove fits(receipt, messages[i].parts[at - offset(messages, i)], tolerance)
@@ -160,4 +169,66 @@ proof fn whole_is_confirmed(
         is_confirmed(number, messages[m], receipts, tolerance)
       }
     }
+}
+
+// The last try that a receipt fits, among the first `count`, or -1.
+spec fn last_fit(receipt: Receipt, tries: [SentPart], count: Int, tolerance: Duration) -> Int {
+  require 0 <= count <= tries.size
+  claim -1 <= result < count
+  claim if result >= 0 { fits(receipt, tries[result], tolerance) }
+  claim every j in 0..count {
+    if j != result and fits(receipt, tries[j], tolerance) {
+      result >= 0
+        and tries[j].submitted_at <= tries[result].submitted_at
+        and (tries[j].submitted_at < tries[result].submitted_at or j < result)
+    }
+  }
+
+  if count == 0 { return -1 }
+  before = last_fit(receipt, tries, count - 1, tolerance)
+  if not fits(receipt, tries[count - 1], tolerance) { return before }
+  if before >= 0 and tries[count - 1].submitted_at < tries[before].submitted_at {
+    before
+  } else {
+    count - 1
+  }
+}
+
+proof fn undoubted_is_whole(
+  finding: Finding,
+  m: Int,
+  messages: [Message],
+  receipts: [Receipt],
+  tables: Tables,
+  tolerance: Duration,
+) {
+  require is_finding(finding, m, messages, receipts, tables, tolerance)
+  claim 0 <= m < messages.size
+    and if every number in 1..=max(messages[m].part_count, finding.needed_parts) {
+      is_beyond_doubt(number, m, messages, receipts, tolerance)
+    } {
+      finding.outcome == :whole
+    }
+
+  tries = messages[m].parts
+  prove every receipt in receipts {
+    every number: Int {
+      if confirms_only(receipt, number, m, messages, tolerance) {
+        any p in 0..tries.size {
+          tries[p].number == number and serves(receipt, m, p, messages, tolerance)
+        }
+      }
+    }
+  } by {
+    p = last_fit(receipt, tries, tries.size, tolerance)
+    prove if confirms_only(receipt, number, m, messages, tolerance) {
+      p >= 0 and tries[p].number == number and serves(receipt, m, p, messages, tolerance)
+    }
+  }
+
+  prove every number: Int {
+    if is_beyond_doubt(number, m, messages, receipts, tolerance) {
+      delivery.some_try_arrived(finding.attempts, number)
+    }
+  }
 }
