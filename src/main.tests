@@ -22,6 +22,7 @@ shared type Servers {
   receipts: List<Receipt>,
   latecomer: Latecomer? = none,
   calls: Int = 0,
+  asked: List<Period> = [],
 }
 
 const page_size = 3
@@ -63,6 +64,7 @@ Servers is Peers {
 
     @calls += 1
     asked = Period { start: time_asked(request, "from"), end: time_asked(request, "to") }
+    @asked.push(asked)
     match (request.peer[..], request.route) {
       ("gateway", ["GET", "messages"]) => {
         found = @messages.filter(message => {
@@ -148,6 +150,18 @@ test "a part that's dated long before its message was accepted is still settled"
 
     Peers.messages = [early, sent("rival", "hi", -30h - 3m, ["1"])]
     expect run_day("--messages").stdout.contains("early    unresolved")
+  })
+}
+
+test "a part that's far from its day doesn't have all the days between read" {
+  away = each(24h * 50, 24h * -365 * 57)
+  var far = sent("far", "hi", 12h, ["1"])
+  far.parts[0].submitted_at = midnight() + away
+  Peers.messages = [far]
+  Peers.receipts = [receipt("1", away)]
+  with_servers(() => {
+    expect run_day("--messages").stdout.contains("far      whole")
+    expect not Peers.asked.any(asked => asked.has(midnight() + away / 2))
   })
 }
 
