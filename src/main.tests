@@ -403,3 +403,33 @@ test "the outcomes and the unused receipts agree with the model" (drawn: DrawnDa
     expect report.at("ambiguous_receipts").items().count() == fit_counts.count(count => count > 1)
   })
 }
+
+// ## How much is read
+
+// About a century either way.
+type MinutesAway = Int where -50_000_000 <= it <= 50_000_000
+type Scattered = List<MinutesAway> where it.size <= 6
+
+test "wherever the parts lie, they're settled, and only the hours around them are read" (
+  minutes: Scattered,
+) {
+  Peers.messages = []
+  Peers.receipts = []
+  for i, away in minutes {
+    var message = sent("m{i}", "hi", 12h, ["{i}"])
+    message.parts[0].submitted_at = midnight() + 1m * away
+    Peers.messages.push(message)
+    Peers.receipts.push(receipt("{i}", 1m * away))
+  }
+
+  with_servers(() => {
+    found = json.parse(run_day("--json").stdout).at("messages").items().list()
+    expect found.size == minutes.size and found.all(item => item.at("outcome").text() == "whole")
+
+    for asked in Peers.asked {
+      for_day = if asked.has(midnight()) { 27h } else { 0h }
+      for_parts = 3h * minutes.count(away => asked.has(midnight() + 1m * away))
+      expect asked.end - asked.start <= for_day + for_parts
+    }
+  })
+}
