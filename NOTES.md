@@ -31,7 +31,8 @@
 - A character is blamed only if its message was billed more for its wording. In a Unicode text,
   extension characters are blamed only if they'd still cost a part with the others replaced.
 - The report never shows a message's text, apart from its costly characters.
-- A message that the gateway lists twice counts once. If the two differ, the run fails.
+- A message that the gateway lists twice counts once. If the two differ, the run fails, unless they
+  were listed for different stretches of time and have the same `accepted_at`. Then the first is used.
 - One bad record fails the run: an unknown status word, a part number above `part_count`, a
   `part_count` above 255, more than 65,535 billed parts, or a price that's negative, above KES 1,000
   or has more than four decimal places. So does a page of more than 16 MiB.

@@ -54,7 +54,8 @@ file, and 3 if the output was lost.
 ## The servers
 Both take a bearer token and `?from=TIME&to=TIME`, in RFC 3339, where `to` is excluded. Both answer
 with `{"items": [...], "next": "CURSOR"}`, and are asked again with `&cursor=CURSOR` until `next` is
-null or missing. demo/day.json shows the items.
+null or missing. demo/day.json shows the items. They're asked about the chosen days, and separately
+about the hours around any part that was submitted far from those.
 
 - The gateway's `GET /messages` lists each message that was accepted in that time, or had a part
   submitted in it. `part_count` is how many parts the gateway cut it into, and `parts` has an entry
@@ -102,6 +103,7 @@ Proved of a run:
 
 Only tested:
 - That a run succeeds when the servers answer well, and its exit code when they don't.
+- That the days between the chosen ones and a distant part aren't read.
 - Putting times and cursors in a request, joining the pages, retries, and the carrier's status words.
 - The text report, down to which number goes in which column, the JSON's spelling, and the order of
   the costly characters.

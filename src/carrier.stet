@@ -30,13 +30,18 @@ Word is Json { casing = :upper }
 data ListedReceipt { id: Text, submitted_at: Moment, status: Word }
 ListedReceipt is Json
 
-// Returns every receipt so far for the parts that the carrier took in the period.
-pub fn Carrier.receipts(self, period: Period) -> List<Receipt> {
-  listing.read_all<ListedReceipt>(@api, "/receipts", period).map(listed => {
-    Receipt {
-      carrier_id: listed.id,
-      submitted_at: listed.submitted_at,
-      status: listed.status.status,
-    }
-  })
+// Returns every receipt so far for the parts that the carrier took in the periods.
+pub fn Carrier.receipts(self, periods: [Period]) -> List<Receipt> {
+  var receipts = List<Receipt>()
+  for period in periods {
+    receipts.append(listing.read_all<ListedReceipt>(@api, "/receipts", period).map(listed => {
+      Receipt {
+        carrier_id: listed.id,
+        submitted_at: listed.submitted_at,
+        status: listed.status.status,
+      }
+    }))
+  }
+
+  receipts
 }

@@ -6,7 +6,7 @@ fn read_one(word: Str) -> List<Receipt> {
   carrier = Carrier { api: web.Client { site: web.site("https://carrier.example") } }
   var http = web.FakeHttp { replies: [web.reply(200, body.replace("WORD", word))] }
   with Http = edit http {
-    carrier.receipts(Period { start: midnight(), end: midnight() + 24h })
+    carrier.receipts([Period { start: midnight(), end: midnight() + 24h }])
   }
 }
 

@@ -11,18 +11,56 @@ pub fn from_env() -> Gateway {
   Gateway { api: listing.with_retries(web.from_env(url: "GATEWAY_URL", bearer: "GATEWAY_TOKEN")) }
 }
 
-// Returns each message that was accepted in the period, or had a part submitted in it.
-pub fn Gateway.messages(self, period: Period) -> List<Message> {
+// Returns each message that was accepted in one of the periods, or had a part submitted in one.
+pub fn Gateway.messages(self, periods: [Period]) -> List<Message> {
   claim if succeeds { result.all_distinct(message => message.id) }
   claim if succeeds {
-    any listing.read_all<Message>(_, _, asked) returned listed {
-      asked == period
-        and every message in listed { result.has(message) }
-        and every message in result { listed.has(message) }
-    }
+    every at in 0..periods.size { has_all_listed(result, periods, at) }
   }
 
-  without_repeats(listing.read_all<Message>(@api, "/messages", period))
+  claim if succeeds {
+    every message in result { was_listed(message) }
+  }
+
+  var messages = List<Message>(), seen = Set<(Text, Moment)>()
+  for at, period in periods {
+    invariant every key in seen {
+      any kept in messages { kept.id == key.0 and kept.accepted_at == key.1 }
+    }
+
+    invariant if at == 0 { seen.is_empty() }
+    invariant every done in 0..at { has_all_listed(messages, periods, done) }
+    invariant every message in messages { was_listed(message) }
+
+    // A message that's being sent may have gained parts since it was listed for another period.
+    var listed = listing.read_all<Message>(@api, "/messages", period)
+    listed.retain(message => not seen.has((message.id, message.accepted_at)))
+    seen.extend(listed.map(message => (message.id, message.accepted_at)))
+    messages.append(listed)
+    prove has_all_listed(messages, periods, at)
+  }
+
+  without_repeats(messages)
+}
+
+// The period was read, and `messages` has each message that was listed for it. After the first
+// period, that may be as it was listed earlier.
+spec fn has_all_listed(messages: [Message], periods: [Period], at: Int) -> Bool {
+  any listing.read_all<Message>(_, _, asked) returned listed {
+    asked == periods[at] and every message in listed {
+      if at == 0 {
+        messages.has(message)
+      } else {
+        any kept in messages {
+          kept.id == message.id and kept.accepted_at == message.accepted_at
+        }
+      }
+    }
+  }
+}
+
+spec fn was_listed(message: Message) -> Bool {
+  any listing.read_all<Message>(_, _, _) returned listed { listed.has(message) }
 }
 
 // Pages can overlap while the gateway is adding to the list. A message that was read twice would be

@@ -6,10 +6,13 @@ fn page(messages: [Message], next: Str? = none) -> Text {
   `{"items":` + json.encode(messages) + more + "}"
 }
 
-fn read(edit http: web.FakeHttp) -> List<Message> {
+fn read(edit http: web.FakeHttp, days: Size = 1) -> List<Message> {
   gateway = Gateway { api: web.Client { site: web.site("https://gateway.example") } }
   with Http = edit http {
-    gateway.messages(Period { start: midnight(), end: midnight() + 24h })
+    gateway.messages(List.filled_by(days, day => Period {
+      start: midnight() + 24h * day,
+      end: midnight() + 24h * (day + 1),
+    }))
   }
 }
 
@@ -35,6 +38,19 @@ test "pages that never end, or that disagree about a message, are refused" {
   expect refusal([page([], "x"), page([], "y"), page([], "x")]).contains("circle")
   expect refusal([page([sent("a", "hi", 1h, ["1"]), sent("a", "ho", 1h, ["1"])])])
     .contains("two versions of message a")
+}
+
+test "a message that gains a part between the lists for two periods counts once" {
+  later = sent("a", "hi", 1h, ["1", "2"])
+  earlier = Message { ..later, parts: [later.parts[0]] }
+  b = sent("b", "hi", 25h, ["3"])
+  var http = answering([page([earlier]), page([later, b])])
+  expect read(edit http, days: 2) == [earlier, b]
+}
+
+test "two messages with one id are refused, even from the lists for two periods" {
+  var http = answering([page([sent("a", "hi", 1h, ["1"])]), page([sent("a", "hi", 25h, ["1"])])])
+  expect read(edit http, days: 2) fails error.Error { .. }
 }
 
 test "a message that makes no sense is refused" {

@@ -4,7 +4,7 @@ import ./carrier { Carrier }
 import ./gateway { Gateway }
 import ./matching { Receipt, Tolerance }
 import ./message { Message }
-import ./period { Period }
+import ./period { Period, covers, merged }
 
 pub data Records { messages: List<Message>, receipts: List<Receipt> }
 
@@ -14,27 +14,45 @@ pub data Unreadable { source: Text, reason: error.Error }
 // more than is known to be needed nearly always saves a second round.
 const slack: Duration = 1h
 
-// `span` is the time in which the parts that we care about were submitted.
-fn read_span(gateway: Gateway, carrier: Carrier, span: Period, tolerance: Tolerance) -> Records {
+// What to ask a server for: the spans and all that's within `margin` of them, with no time twice.
+// The period's own stretch comes first, so that its messages keep the gateway's order.
+fn around(spans: [Period], margin: Duration, period: Period) -> List<Period> {
+  claim surrounds(result, spans, margin)
+
+  merged(spans.map(span => span.widened(margin))).sorted_by(span => not span.has(period.start))
+}
+
+spec fn surrounds(asked: [Period], spans: [Period], margin: Duration) -> Bool {
+  every span in spans { covers(asked, span.start - margin, span.end + margin) }
+}
+
+// `spans` are the times in which the parts that we care about were submitted.
+fn read_spans(
+  gateway: Gateway,
+  carrier: Carrier,
+  period: Period,
+  spans: [Period],
+  tolerance: Tolerance,
+) -> Records {
   // The receipts are read first. Otherwise one could arrive for a part that we haven't heard of,
   // and be taken for that of an earlier part with the same identifier.
   claim before Gateway.messages(_, _) { Carrier.receipts returned _ }
   claim if succeeds {
     any Carrier.receipts(_, asked) returned receipts {
-      asked == span.widened(tolerance) and receipts == result.receipts
+      surrounds(asked, spans, tolerance) and receipts == result.receipts
     }
       and any Gateway.messages(_, asked) returned messages {
-        asked == span.widened(tolerance * 2) and messages == result.messages
+        surrounds(asked, spans, tolerance * 2) and messages == result.messages
       }
   }
 
-  receipts = carrier.receipts(span.widened(tolerance)) catch reason {
+  receipts = carrier.receipts(around(spans, tolerance, period)) catch reason {
     fail Unreadable { source: "the carrier's receipts", reason }
   }
 
   // A receipt may be a tolerance away from our part, and a rival part as far again from the
   // receipt.
-  messages = gateway.messages(span.widened(tolerance * 2)) catch reason {
+  messages = gateway.messages(around(spans, tolerance * 2, period)) catch reason {
     fail Unreadable { source: "the gateway's messages", reason }
   }
 
@@ -42,25 +60,27 @@ fn read_span(gateway: Gateway, carrier: Carrier, span: Period, tolerance: Tolera
 }
 
 // `asked` takes in the period, the submission of each part of the period's messages, and all that's
-// within `margin` of those. Its end is excluded, so that has to be a microsecond later still.
-pub spec fn reaches(asked: Period, margin: Duration, period: Period, messages: [Message]) -> Bool {
-  asked.start <= period.start - margin
-    and period.end + margin <= asked.end
-    and every message in messages {
-      if period.start <= message.accepted_at < period.end {
-        every sent in message.parts {
-          asked.start <= sent.submitted_at - margin
-            and sent.submitted_at + 1us + margin <= asked.end
-        }
+// within `margin` of those. An end is excluded, so that has to be a microsecond later still.
+pub spec fn reaches(
+  asked: [Period],
+  margin: Duration,
+  period: Period,
+  messages: [Message],
+) -> Bool {
+  covers(asked, period.start - margin, period.end + margin) and every message in messages {
+    if period.start <= message.accepted_at < period.end {
+      every sent in message.parts {
+        covers(asked, sent.submitted_at - margin, sent.submitted_at + 1us + margin)
       }
     }
+  }
 }
 
 // Returns the period's messages, each receipt that could be about one of their parts, and each
 // other message that such a receipt could be about.
 pub fn gather(gateway: Gateway, carrier: Carrier, period: Period, tolerance: Tolerance) -> Records {
   // Both lists come from one round, so the receipts were read before the messages.
-  claim if succeeds { last read_span returned records and records == result }
+  claim if succeeds { last read_spans returned records and records == result }
   claim if succeeds {
     any Carrier.receipts(_, asked) returned receipts {
       receipts == result.receipts and reaches(asked, tolerance, period, result.messages)
@@ -73,31 +93,33 @@ pub fn gather(gateway: Gateway, carrier: Carrier, period: Period, tolerance: Tol
     }
   }
 
-  var span = period.widened(slack)
+  // A part may be scheduled for weeks later, or dated by a clock that was reset. It then gets a
+  // span of its own, so that the traffic in between isn't read.
+  var spans: List<Period> = [period.widened(slack)]
   loop {
-    invariant span.start <= period.start and period.end <= span.end
+    invariant covers(spans, period.start, period.end)
 
-    records = read_span(gateway, carrier, span, tolerance)
-
-    var needed = span
-    for m, message in records.messages {
-      invariant needed.start <= span.start and span.end <= needed.end
-      invariant reaches(needed, 0s, period, records.messages[..m])
-
-      if not period.has(message.accepted_at) { continue }
-      for p, sent in message.parts {
-        invariant reaches(needed, 0s, period, records.messages[..m])
-        invariant every done in message.parts[..p] {
-          needed.start <= done.submitted_at and done.submitted_at + 1us <= needed.end
-        }
-
-        if span.has(sent.submitted_at) { continue }
-        needed.start = min(needed.start, sent.submitted_at - slack)
-        needed.end = max(needed.end, sent.submitted_at + slack)
-      }
-    }
-
-    if needed == span { return records }
-    span = needed
+    records = read_spans(gateway, carrier, period, spans, tolerance)
+    missed = times_outside(spans, period, records.messages)
+    if missed.is_empty() { return records }
+    spans = merged(spans + missed.map(time => Period { start: time - slack, end: time + slack }))
   }
+}
+
+// Returns when the parts of the period's messages were submitted, where that's in none of the
+// spans.
+fn times_outside(spans: [Period], period: Period, messages: [Message]) -> List<Moment> {
+  claim if result.is_empty() and covers(spans, period.start, period.end) {
+    reaches(spans, 0s, period, messages)
+  }
+
+  var times = List<Moment>()
+  for message in messages {
+    if not period.has(message.accepted_at) { continue }
+    for sent in message.parts {
+      if not spans.any(span => span.has(sent.submitted_at)) { times.push(sent.submitted_at) }
+    }
+  }
+
+  times
 }

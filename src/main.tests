@@ -165,9 +165,19 @@ test "a part that's far from its day doesn't have all the days between read" {
   })
 }
 
+test "a receipt isn't read twice when a wide tolerance makes two spans overlap" {
+  var held = sent("held", "hi", 23h, ["1"])
+  held.parts[0].submitted_at = midnight() + 28h
+  Peers.messages = [held]
+  Peers.receipts = [receipt("9", 23h)]
+  with_servers(() => {
+    expect run_day("--tolerance 6h").stdout.contains("Receipts that fit no part: 1\n")
+  })
+}
+
 test "a message that's sent during the run can't lend its receipt to an earlier one" {
-  // A part that was held makes the command read both servers a second time.
-  (submitted, calls) = each((12h, 2), (80h, 4))
+  // A part that was held makes the command read both servers a second time, for two spans.
+  (submitted, calls) = each((12h, 2), (80h, 6))
   var ours = sent("ours", "hi", 12h, ["1"])
   ours.parts[0].submitted_at = midnight() + submitted
   Peers.messages = [ours]
@@ -281,6 +291,7 @@ test "a report that can't be written ends with 3" {
 
 // The times gather at the edges of the day, and of what the command first asks for.
 table Edge    | after: Duration {
+  days_before | -56h
   hour_before | -1h
   day_start   | 0h
   day_end     | 24h

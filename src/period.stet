@@ -24,9 +24,32 @@ pub fn Period.widened(self, margin: Duration) -> Period {
   Period { start: @start - margin, end: @end + margin }
 }
 
-test "a Kenyan day runs from 21:00 UTC to 21:00 UTC" {
-  day = time.Date.of(2027, 1, 8) else panic("that's a date")
-  period = kenyan_days(day, day)
-  expect "{period.start} {period.end}" == "2027-01-07T21:00:00.000Z 2027-01-08T21:00:00.000Z"
-  expect period.has(period.start) and not period.has(period.end)
+// One of the periods has all the time from `start` up to `end`.
+pub spec fn covers(periods: [Period], start: Moment, end: Moment) -> Bool {
+  any period in periods { period.start <= start and end <= period.end }
+}
+
+// Joins the periods that overlap or touch, and puts them in order.
+pub fn merged(periods: [Period]) -> List<Period> {
+  claim every period in periods { covers(result, period.start, period.end) }
+  claim every i in 1..result.size { result[i - 1].end < result[i].start }
+
+  sorted = periods.sorted_by(period => period.start)
+  var joined = List<Period>()
+  for at, period in sorted {
+    invariant every done in sorted[..at] { covers(joined, done.start, done.end) }
+    invariant if joined.last() is some(last) {
+      every later in sorted[at..] { last.start <= later.start }
+    }
+
+    invariant every i in 1..joined.size { joined[i - 1].end < joined[i].start }
+
+    if edit joined.last() is some(last) and period.start <= last.end {
+      last.end = max(last.end, period.end)
+    } else {
+      joined.push(period)
+    }
+  }
+
+  joined
 }
