@@ -98,13 +98,15 @@ Proved of a run:
 - The carrier is asked for the days and for every part of their messages, with the tolerance on each
   side, and the gateway for twice that, so that any rival for a receipt is asked for too. The receipts
   that are used were read before the messages.
+- Every receipt that the carrier listed is kept, with its own identifier, time and meaning.
 - A report is printed only after both lists were read to a last page, with no page that failed. It's
   written from the audit of those lists, with the chosen days and tolerance.
 
 Only tested:
 - That a run succeeds when the servers answer well, and its exit code when they don't.
 - That the days between the chosen ones and a distant part aren't read.
-- Putting times and cursors in a request, joining the pages, retries, and the carrier's status words.
+- Putting times and cursors in a request, joining the pages, retries, and how the carrier's status
+  words are spelled.
 - The text report, down to which number goes in which column, the JSON's spelling, and the order of
   the costly characters.
 - That tables/gsm.json is GSM's alphabet.

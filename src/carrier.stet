@@ -32,8 +32,19 @@ ListedReceipt is Json
 
 // Returns every receipt so far for the parts that the carrier took in the periods.
 pub fn Carrier.receipts(self, periods: [Period]) -> List<Receipt> {
+  claim if succeeds {
+    every period in periods { has_all_listed(result, period) }
+  }
+
+  claim if succeeds {
+    every receipt in result { was_listed(receipt) }
+  }
+
   var receipts = List<Receipt>()
-  for period in periods {
+  for at, period in periods {
+    invariant every done in periods[..at] { has_all_listed(receipts, done) }
+    invariant every receipt in receipts { was_listed(receipt) }
+
     receipts.append(listing.read_all<ListedReceipt>(@api, "/receipts", period).map(listed => {
       Receipt {
         carrier_id: listed.id,
@@ -44,4 +55,28 @@ pub fn Carrier.receipts(self, periods: [Period]) -> List<Receipt> {
   }
 
   receipts
+}
+
+// The receipt has the listed one's identifier and time, and means what README.md says its word
+// does.
+spec fn is_read_from(receipt: Receipt, listed: ListedReceipt) -> Bool {
+  receipt.carrier_id == listed.id
+    and receipt.submitted_at == listed.submitted_at
+    and (receipt.status == :delivered) == (listed.status == :delivrd)
+    and (receipt.status == :failed) == (listed.status is :undeliv | :expired | :rejectd | :deleted)
+}
+
+// The period was read, and `receipts` has each receipt that was listed for it.
+spec fn has_all_listed(receipts: [Receipt], period: Period) -> Bool {
+  any listing.read_all<ListedReceipt>(_, _, asked) returned items {
+    asked == period and every listed in items {
+      any receipt in receipts { is_read_from(receipt, listed) }
+    }
+  }
+}
+
+spec fn was_listed(receipt: Receipt) -> Bool {
+  any listing.read_all<ListedReceipt>(_, _, _) returned items {
+    any listed in items { is_read_from(receipt, listed) }
+  }
 }
