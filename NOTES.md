@@ -9,6 +9,15 @@
 - **What if the carrier says that one part was both delivered and failed?** If both receipts go to
   one try, we believe neither. A failure that could be about another try doesn't undo a delivery.
 - **What is wording compared with?** With a text of as many characters that all take one unit.
+- **Does the gateway change a text before it sends it?** We take it that it doesn't. If it turns ’
+  into ' and so sends fewer parts than the tables call for, the message stays unresolved for good.
+- **Should only the fewest characters be blamed?** We blame all that add units. A text with twenty `|`
+  and one `€` lists both at its full cost, even where replacing the `|` alone would save the part.
+- **Should one bad record stop the report?** It does, even if it's in the hour before or after the
+  chosen days, and so does a message that gains a part between two overlapping pages. The alternative
+  is to report the rest, with a warning.
+- **Can the servers give a total for each list?** Without one, a list that ends early, or a `next` that
+  has another name, gives a report that looks complete. A list that never ends is read for ever.
 
 ## Rules that must always hold
 1. A message counts as delivered only when every part does.
@@ -36,4 +45,6 @@
 - One bad record fails the run: an unknown status word, a part number above `part_count`, a
   `part_count` above 255, more than 65,535 billed parts, or a price that's negative, above KES 1,000
   or has more than four decimal places. So does a page of more than 16 MiB.
-- A call is tried up to four times, for 30 s each.
+- A call is tried up to four times, for 30 s each. It gets fewer if the server asks for a wait of
+  minutes, or has been failing most calls for a while. A page that's cut off and gave no length isn't
+  asked for again.

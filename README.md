@@ -75,8 +75,9 @@ Proved of parts and money:
 - Its bill, overcharge and wording are as defined above, from its own text, price and billed parts.
   The last two are never negative, and together never exceed the bill.
 - Characters are blamed exactly when the wording cost something. They're in the text, none is basic,
-  and replacing them saves every part that the wording added. That an extension character isn't
-  blamed needlessly is only tested.
+  and replacing them saves every part that the wording added. They needn't be the fewest that would:
+  if one extension character is blamed, all those in the text are. That they're spared when together
+  they'd cost no part is only tested.
 
 Proved of deliveries:
 - Each message that was read, and was accepted in the chosen days, is reported once, and no other is.
