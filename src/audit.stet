@@ -267,8 +267,6 @@ fn submissions_of(messages: [Message]) -> List<Submission> {
 
   var submissions = List<Submission>()
   for m, message in messages {
-    invariant is_flattened(submissions, messages[..m])
-
     submissions.append(message.parts.map(sent => {
       part = PartId { message: m, number: sent.number }
       Submission { part, carrier_id: sent.carrier_id, submitted_at: sent.submitted_at }

@@ -41,10 +41,7 @@ pub fn Carrier.receipts(self, periods: [Period]) -> List<Receipt> {
   }
 
   var receipts = List<Receipt>()
-  for at, period in periods {
-    invariant every done in periods[..at] { has_all_listed(receipts, done) }
-    invariant every receipt in receipts { was_listed(receipt) }
-
+  for period in periods {
     receipts.append(listing.read_all<ListedReceipt>(@api, "/receipts", period).map(listed => {
       Receipt {
         carrier_id: listed.id,

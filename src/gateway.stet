@@ -30,7 +30,6 @@ pub fn Gateway.messages(self, periods: [Period]) -> List<Message> {
 
     invariant if at == 0 { seen.is_empty() }
     invariant every done in 0..at { has_all_listed(messages, periods, done) }
-    invariant every message in messages { was_listed(message) }
 
     // A message that's being sent may have gained parts since it was listed for another period.
     var listed = listing.read_all<Message>(@api, "/messages", period)

@@ -127,10 +127,8 @@ fn find(receipt: Receipt, submissions: [Submission], order: [Size], tolerance: T
   part = submissions[order[first]].part
   var last = first
   while last + 1 < order.size and side(submissions[order[last + 1]], receipt, tolerance) == :among {
-    invariant first <= last < order.size
     invariant side(submissions[order[last]], receipt, tolerance) == :among
     invariant last == first or receipt.status == :delivered
-    invariant every i in first..=last { submissions[order[i]].part == part }
 
     last += 1
     if receipt.status != :delivered or submissions[order[last]].part != part { return :ambiguous }

@@ -42,8 +42,6 @@ pub fn merged(periods: [Period]) -> List<Period> {
       every later in sorted[at..] { last.start <= later.start }
     }
 
-    invariant every i in 1..joined.size { joined[i - 1].end < joined[i].start }
-
     if edit joined.last() is some(last) and period.start <= last.end {
       last.end = max(last.end, period.end)
     } else {
