@@ -20,6 +20,7 @@ data Latecomer { after_calls: Int, message: Message, receipt: Receipt }
 shared type Servers {
   messages: List<Message>,
   receipts: List<Receipt>,
+  scripts: Map<Text, List<Text>> = Map(),  // what a server says before it turns to its records
   latecomer: Latecomer? = none,
   calls: Int = 0,
   asked: List<Period> = [],
@@ -33,19 +34,23 @@ table carrier_word(status: Status) -> Str {
   :failed    => "UNDELIV"
 }
 
+fn said(id: Str, word: Str, after: Duration = 10h) -> Text {
+  json.object().put("id", id).put("submitted_at", midnight() + after).put("status", word).finish()
+}
+
 fn receipt_json(listed: Receipt) -> Text {
-  json.object()
-    .put("id", listed.carrier_id)
-    .put("submitted_at", listed.submitted_at)
-    .put("status", carrier_word(listed.status))
-    .finish()
+  said(listed.carrier_id, carrier_word(listed.status), listed.submitted_at - midnight())
+}
+
+fn page_json(items: [Text], next: Str? = none) -> Text {
+  cursor = if next is some(given) { json.quote(given) } else { "null" }
+  `{"items":[` + items.join(",") + `],"next":` + cursor + "}"
 }
 
 fn page(items: [Text], request: PeerRequest) -> FakeResponse {
   first = (request.query.get("cursor") else "0").to_int() else panic("we made the cursor")
   end = min(first + page_size, items.size)
-  next = if end < items.size { json.quote("{end}") } else { "null" }
-  FakeResponse { body: `{"items":[` + items[first..end].join(",") + `],"next":` + next + "}" }
+  FakeResponse { body: page_json(items[first..end], if end < items.size { "{end}" } else { none }) }
 }
 
 fn time_asked(request: PeerRequest, name: Str) -> Moment {
@@ -65,6 +70,10 @@ Servers is Peers {
     @calls += 1
     asked = Period { start: time_asked(request, "from"), end: time_asked(request, "to") }
     @asked.push(asked)
+    if edit @scripts.get(request.peer) is some(script) and not script.is_empty() {
+      return FakeResponse { body: script.remove(0) }
+    }
+
     match (request.peer[..], request.route) {
       ("gateway", ["GET", "messages"]) => {
         found = @messages.filter(message => {
@@ -105,6 +114,17 @@ fn run_day(options: Str = "") -> CommandResult {
 fn sample_report(lists_messages: Bool = false) -> Text {
   text_report.write(audit_day(sample_messages(), sample_receipts()), lists_messages)
 }
+
+fn m1() -> Message { sent("m1", "Habari", 10h, ["a1"]) }
+
+fn m2() -> Message { sent("m2", "a".repeat(200), 10h, ["b1", "b2"]) }
+
+// The report's lines, with one space between their cells.
+fn rows(report: Str) -> Text {
+  report.lines().map(line => line.words().list().join(" ")).join("\n")
+}
+
+fn json_member(name: Str) -> Text { json.parse(run_day("--json").stdout).at(name).json() }
 
 // ## Tests
 
@@ -293,6 +313,63 @@ test "a report that can't be written ends with 3" {
     process = start_command("2027-01-08 --tables gsm.json")
     process.close_output()
     expect process.wait_for_exit(1m) == 3
+  })
+}
+
+// ## Status words that we don't know
+
+// Has the carrier list these receipts in each of the next three runs.
+fn carrier_says(receipts: [Text]) {
+  Peers.scripts["carrier"] = List.filled(3, page_json(receipts))
+}
+
+test "a strange word beside the day, that fits no part, leaves no trace" {
+  Peers.messages = [m1()]
+  carrier_says([said("a1", "DELIVRD"), said("zz", "BUFFRED", 24h + 30m)])
+  with_servers(() => {
+    expect run_day() == CommandResult {
+      stdout: text_report.write(audit_day([m1()], [receipt("a1", 10h)]), lists_messages: false),
+    }
+
+    expect not run_day().stdout.contains("Status words")
+    expect json_member("unknown_statuses") == "[]"
+  })
+}
+
+test "strange words settle nothing, and are counted by word" {
+  Peers.messages = [m1(), m2()]
+  carrier_says([
+    said("a1", "BUFFRED"),
+    said("a1", "DELIVRD"),
+    said("b1", "DELIVRD"),
+    said("b2", "delivrd"),
+    said("zz", "BUFFRED"),
+  ])
+  with_servers(() => {
+    expect rows(run_day("--messages").stdout).ends_with("""
+      duka m1 whole gsm 1/1 0.0000
+      duka m2 unresolved gsm 1/2 0.0000
+
+      Status words that weren't understood
+      Word Receipts
+      BUFFRED 2
+      delivrd 1
+
+      Receipts that fit no part: 1
+      Receipts that fit several parts or tries, and weren't used: 0
+      """)
+    expect json_member("messages").contains(`{"number":2,"state":"in_transit"}`)
+  })
+}
+
+test "a strange word after midnight is counted if it fits a part of the day's messages" {
+  var late = Message { ..m1(), accepted_at: midnight() + 24h - 1s }
+  late.parts[0].submitted_at = midnight() + 24h + 5s
+  Peers.messages = [late]
+  carrier_says([said("a1", "FAILED", 24h + 5s)])
+  with_servers(() => {
+    expect run_day("--messages").stdout.contains("m1       unresolved")
+    expect json_member("unknown_statuses") == `[{"status":"FAILED","receipts":1}]`
   })
 }
 
