@@ -373,6 +373,36 @@ test "a strange word after midnight is counted if it fits a part of the day's me
   })
 }
 
+type KnownWord = delivrd | undeliv | expired | rejectd | deleted | enroute | acceptd | unknown
+type StrangeWord = lower_case(KnownWord) | with_more(KnownWord, Char) | any_text(Text)
+
+test "a strange word does just what UNKNOWN does, whatever else is said of its part" (
+  strange: StrangeWord,
+  others: List<KnownWord>,
+  is_first: Bool,
+) {
+  word: Text = match strange {
+    :lower_case(known) => known.name
+    :with_more(known, more) => "{known.name.upper_ascii()}{more}"
+    :any_text(text) => text
+  }
+
+  if KnownWord.all.any(known => known.name.upper_ascii() == word) { return }
+  rest = others.first_items(3).map(known => said("a1", known.name.upper_ascii()))
+  Peers.messages = [m1()]
+  Peers.scripts["carrier"] = ["UNKNOWN", word[..]].map(status => {
+    page_json(if is_first { [said("a1", status)] + rest } else { rest + [said("a1", status)] })
+  })
+
+  counted = json.object().put("status", word).put("receipts", 1).finish()
+  with_servers(() => {
+    usual = run_day("--json").stdout
+    expect run_day("--json") == CommandResult {
+      stdout: usual.replace(`"unknown_statuses":[]`, `"unknown_statuses":[` + counted + "]"),
+    }
+  })
+}
+
 // ## A model that sees all the records, and compares every receipt with every part
 
 // The times gather at the edges of the day, and of what the command first asks for.
