@@ -27,6 +27,8 @@
 5. A text is never said to need more parts than it does, so no overcharge is hidden.
 6. No shilling is blamed twice: the overcharge and the cost of wording never exceed the bill.
 7. No report is printed from half of the data.
+8. A word that we don't know never makes a part delivered or failed, and never changes what a final
+   receipt settled.
 
 ## Other rules that a user would notice
 - A message belongs to the day on which the gateway accepted it, however late its parts went out. An
@@ -42,9 +44,11 @@
 - The report never shows a message's text, apart from its costly characters.
 - A message that the gateway lists twice counts once. If the two differ, the run fails, unless they
   were listed for different stretches of time and have the same `accepted_at`. Then the first is used.
-- One bad record fails the run: an unknown status word, a part number above `part_count`, a
-  `part_count` above 255, more than 65,535 billed parts, or a price that's negative, above KES 1,000
-  or has more than four decimal places. So does a page of more than 16 MiB.
+- A receipt with a word that we don't know is matched like any other. If it's unused, it's counted as
+  that too, and the JSON lists it as `interim`.
+- One bad record fails the run: a `status` that's missing or isn't a string, a part number above
+  `part_count`, a `part_count` above 255, more than 65,535 billed parts, or a price that's negative,
+  above KES 1,000 or has more than four decimal places. So does a page of more than 16 MiB.
 - A call is tried up to four times, for 30 s each. It gets fewer if the server asks for a wait of
   minutes, or has been failing most calls for a while. A page that's cut off and gave no length isn't
   asked for again.

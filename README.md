@@ -50,6 +50,11 @@ file, and 3 if the output was lost.
 - **Overcharge** is the price of the parts that were billed but not needed.
 - **Wording** is the price of the parts that were billed and needed, but that a text of as many basic
   characters wouldn't need. A message with two costly characters is listed in full under both.
+- **Status words that weren't understood** is a table that's only there if there are any. Such a word
+  settles nothing, so it might hide a failure: ask the carrier what it means. A receipt with one is
+  counted as often as it's listed, if it's dated in the chosen days or fits a part of their messages.
+  The JSON always has `unknown_statuses`, a list of `{"status": WORD, "receipts": N}`. Both are in
+  order of the word's code points.
 
 ## The servers
 Both take a bearer token and `?from=TIME&to=TIME`, in RFC 3339, where `to` is excluded. Both answer
@@ -62,7 +67,8 @@ about the hours around any part that was submitted far from those.
   for each time that one was handed to the carrier.
 - The carrier's `GET /receipts` lists every receipt so far whose `submitted_at` is in that time. That
   is when the carrier took the part, as in SMPP's "submit date". `DELIVRD` means delivered. `UNDELIV`,
-  `EXPIRED`, `REJECTD` and `DELETED` mean failed. `ENROUTE`, `ACCEPTD` and `UNKNOWN` settle nothing.
+  `EXPIRED`, `REJECTD` and `DELETED` mean failed. `ENROUTE`, `ACCEPTD` and `UNKNOWN` settle nothing,
+  and nor does any string but these eight, spelled exactly.
 
 ## What's proved, and what's tested
 The proofs start from the records as they were decoded and the tables as they were supplied. They end
@@ -90,6 +96,7 @@ Proved of deliveries:
 - A message is always whole if each part has a delivery receipt that fits no other part, and no receipt
   of failure fits any of them.
 - The unused receipts are exactly those of the chosen days that go to no part.
+- The words that weren't understood are counted and ordered as defined above.
 
 Proved of the totals:
 - Each customer who has a message has one row, whose columns count and add up their own messages and
@@ -99,15 +106,15 @@ Proved of a run:
 - The carrier is asked for the days and for every part of their messages, with the tolerance on each
   side, and the gateway for twice that, so that any rival for a receipt is asked for too. The receipts
   that are used were read before the messages.
-- Every receipt that the carrier listed is kept, with its own identifier, time and meaning.
+- Every receipt that the carrier listed is kept, with its own identifier, time and meaning. One
+  with a word that we don't know is interim, so it settles nothing and undoes nothing.
 - A report is printed only after both lists were read to a last page, with no page that failed. It's
   written from the audit of those lists, with the chosen days and tolerance.
 
 Only tested:
 - That a run succeeds when the servers answer well, and its exit code when they don't.
 - That the days between the chosen ones and a distant part aren't read.
-- Putting times and cursors in a request, joining the pages, retries, and how the carrier's status
-  words are spelled.
+- Putting times and cursors in a request, joining the pages, and retries.
 - The text report, down to which number goes in which column, the JSON's spelling, and the order of
   the costly characters.
 - That tables/gsm.json is GSM's alphabet.

@@ -23,10 +23,14 @@ pub data Finding {
   attempts: List<Attempt>,
 }
 
+// A status word that wasn't understood, and how many receipts had it.
+pub data UnknownStatus { status: Text, receipts: Size }
+
 pub data Audit {
   findings: List<Finding> = [],
   unknown_receipts: List<Receipt> = [],    // these fit no part
   ambiguous_receipts: List<Receipt> = [],  // these fit several parts or tries
+  unknown_statuses: List<UnknownStatus> = [],
 }
 
 // The finding's parts and money come from this message's own text, price and bill.
@@ -276,6 +280,101 @@ fn submissions_of(messages: [Message]) -> List<Submission> {
   submissions
 }
 
+spec fn fits_a_part_of(
+  period: Period,
+  receipt: Receipt,
+  messages: [Message],
+  tolerance: Duration,
+) -> Bool {
+  opaque
+  any m in 0..messages.size {
+    period.start <= messages[m].accepted_at < period.end
+      and any p in 0..messages[m].parts.size { fits(receipt, messages[m].parts[p], tolerance) }
+  }
+}
+
+// How many receipts have this unknown word, and are dated in the period or fit a part of one of its
+// messages.
+spec fn count_word(
+  word: Text,
+  period: Period,
+  messages: [Message],
+  receipts: [Receipt],
+  tolerance: Duration,
+) -> Int {
+  receipts.count(receipt => {
+    receipt.unknown_word == word
+      and (period.start <= receipt.submitted_at < period.end
+        or fits_a_part_of(period, receipt, messages, tolerance))
+  })
+}
+
+// Each word that's counted has one entry, no other word has, and the entries are in order.
+spec fn counts_each_word(
+  entries: [UnknownStatus],
+  period: Period,
+  messages: [Message],
+  receipts: [Receipt],
+  tolerance: Duration,
+) -> Bool {
+  opaque
+  every entry in entries {
+    entry.receipts > 0
+      and entry.receipts == count_word(entry.status, period, messages, receipts, tolerance)
+  }
+    and every word: Text {
+      if count_word(word, period, messages, receipts, tolerance) > 0 {
+        any entry in entries { entry.status == word }
+      }
+    }
+    and every j in 0..entries.size {
+      every i in 0..j { entries[i].status < entries[j].status }
+    }
+}
+
+fn unknown_statuses(
+  period: Period,
+  messages: [Message],
+  submissions: [Submission],
+  receipts: [Receipt],
+  tolerance: Tolerance,
+) -> List<UnknownStatus> {
+  proved require is_flattened(submissions, messages)
+  claim counts_each_word(result, period, messages, receipts, tolerance)
+
+  strange = receipts.filter(receipt => receipt.unknown_word is not none)
+  if strange.is_empty() { return [] }
+
+  // These are matched again without the other days' parts, since a receipt counts even if it fits
+  // one of those too.
+  own = submissions.filter(submission => period.has(messages[submission.part.message].accepted_at))
+  matches = matching.attach(strange, own, tolerance).matches
+
+  var counts = Map<Text, Size>()
+  for i, receipt in strange {
+    invariant every word: Text {
+      (counts.get(word) else 0) == count_word(word, period, messages, strange[..i], tolerance)
+    }
+
+    invariant every _, count in counts { count > 0 }
+
+    proof own_match_agrees(matches[i], receipt, period, messages, submissions, own, tolerance)
+    is_ours = period.has(receipt.submitted_at) or matches[i] is not :unknown
+    if is_ours and receipt.unknown_word is some(word) { counts.get_or_insert(word, 0) += 1 }
+  }
+
+  prove every word: Text {
+    count_word(word, period, messages, strange, tolerance)
+      == count_word(word, period, messages, receipts, tolerance)
+  } by {
+    only_strange_receipts_count(word, period, messages, receipts, tolerance)
+  }
+
+  counts
+    .map((status, count) => UnknownStatus { status, receipts: count })
+    .sorted_by(entry => entry.status[..])
+}
+
 // Reports on the messages that were accepted in the period. The other messages take part in the
 // matching too, so that their receipts aren't taken for those of a part with the same identifier.
 pub fn audit(
@@ -293,6 +392,7 @@ pub fn audit(
 
   claim result.unknown_receipts == unknown(period, receipts, messages, tolerance)
   claim result.ambiguous_receipts == ambiguous(period, receipts, messages, tolerance)
+  claim counts_each_word(result.unknown_statuses, period, messages, receipts, tolerance)
 
   // No receipt serves two parts, so no more parts are said to have arrived than the carrier
   // confirmed.
@@ -358,5 +458,6 @@ pub fn audit(
     }
   }
 
+  report.unknown_statuses = unknown_statuses(period, messages, submissions, receipts, tolerance)
   report
 }

@@ -1,4 +1,4 @@
-import ./samples { audit_day, midnight, receipt, sent }
+import ./samples { audit_day, midnight, receipt, sent, strange_receipt }
 
 test "each message gets its own parts' receipts" {
   long = "a".repeat(200)
@@ -64,4 +64,24 @@ test "one failure doesn't stand for two tries, and two don't hide a delivery" {
   expect audit_day([message], failures).findings[0].outcome == :failed
   expect audit_day([message], failures + [receipt("1", 1h + 90s)]).findings[0].outcome
     == :unresolved
+}
+
+test "a strange word from beside the day counts only if it fits one of the day's parts" {
+  messages = [sent("old", "hi", -1m, ["1", "2"]), sent("new", "hi", 1m, ["1"])]
+  receipts = [
+    strange_receipt("1", -1m, "fits both"),
+    strange_receipt("1", -1m - 1us, "too early"),
+    strange_receipt("2", -1m, "fits the old one"),
+    strange_receipt("2", 0s, "dated in the day"),
+    strange_receipt("9", 24h, "fits nothing"),
+  ]
+  expect audit_day(messages, receipts).unknown_statuses.map(entry => entry.status)
+    == ["dated in the day", "fits both"]
+}
+
+test "strange words are in order of code point, and count as often as they're listed" {
+  words: List<Text> = ["😀", "a", "\u{ff21}", "Z", "", "a", "ab", "é"]
+  report = audit_day([], words.map(word => strange_receipt("1", 1h, word)))
+  expect report.unknown_statuses.map(entry => "{entry.status}{entry.receipts}")
+    == ["1", "Z1", "a2", "ab1", "é1", "\u{ff21}1", "😀1"]
 }

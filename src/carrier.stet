@@ -14,20 +14,14 @@ pub fn from_env() -> Carrier {
 
 // SMPP's words. ACCEPTD and UNKNOWN don't say whether the phone got the part, so they settle
 // nothing.
-table Word | status: Status {
-  delivrd  | :delivered
-  undeliv  | :failed
-  expired  | :failed
-  rejectd  | :failed
-  deleted  | :failed
-  enroute  | :interim
-  acceptd  | :interim
-  unknown  | :interim
+table meaning(word: Str) -> Status? {
+  "DELIVRD"                           => :delivered
+  "UNDELIV" or "EXPIRED" or "REJECTD" or "DELETED" => :failed
+  "ENROUTE" or "ACCEPTD" or "UNKNOWN" => :interim
+  else                                => none
 }
 
-Word is Json { casing = :upper }
-
-data ListedReceipt { id: Text, submitted_at: Moment, status: Word }
+data ListedReceipt { id: Text, submitted_at: Moment, status: Text }
 ListedReceipt is Json
 
 // Returns every receipt so far for the parts that the carrier took in the periods.
@@ -43,10 +37,12 @@ pub fn Carrier.receipts(self, periods: [Period]) -> List<Receipt> {
   var receipts = List<Receipt>()
   for period in periods {
     receipts.append(listing.read_all<ListedReceipt>(@api, "/receipts", period).map(listed => {
+      status = meaning(listed.status)
       Receipt {
         carrier_id: listed.id,
         submitted_at: listed.submitted_at,
-        status: listed.status.status,
+        status: status else :interim,
+        unknown_word: if status is none { listed.status } else { none },
       }
     }))
   }
@@ -55,12 +51,16 @@ pub fn Carrier.receipts(self, periods: [Period]) -> List<Receipt> {
 }
 
 // The receipt has the listed one's identifier and time, and means what README.md says its word
-// does.
+// does. So a word that we don't know is never final.
 spec fn is_read_from(receipt: Receipt, listed: ListedReceipt) -> Bool {
+  is_delivery = listed.status == "DELIVRD"
+  is_failure = listed.status is "UNDELIV" | "EXPIRED" | "REJECTD" | "DELETED"
+  is_known = is_delivery or is_failure or listed.status is "ENROUTE" | "ACCEPTD" | "UNKNOWN"
   receipt.carrier_id == listed.id
     and receipt.submitted_at == listed.submitted_at
-    and (receipt.status == :delivered) == (listed.status == :delivrd)
-    and (receipt.status == :failed) == (listed.status is :undeliv | :expired | :rejectd | :deleted)
+    and (receipt.status == :delivered) == is_delivery
+    and (receipt.status == :failed) == is_failure
+    and if is_known { receipt.unknown_word is none } else { receipt.unknown_word == listed.status }
 }
 
 // The period was read, and `receipts` has each receipt that was listed for it.

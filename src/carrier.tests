@@ -1,5 +1,4 @@
-import error
-import ./samples { midnight, receipt }
+import ./samples { midnight, receipt, strange_receipt }
 
 fn read_one(word: Str) -> List<Receipt> {
   body = `{"items":[{"id":"7","submitted_at":"2027-01-08T01:00:00+03:00","status":"WORD"}]}`
@@ -22,5 +21,6 @@ test "only DELIVRD means delivered" {
 }
 
 test "a word that we don't know isn't guessed at" {
-  expect read_one("SENT") fails error.Error { .. }
+  word = each("SENT", "delivrd", "Undeliv", "DELIVRD ", "DELIVRDX", "")
+  expect read_one(word) == [strange_receipt("7", 1h, word)]
 }

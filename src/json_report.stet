@@ -1,6 +1,6 @@
 // Writes the report for other programs. It has every message and every unused receipt.
 import json { Json }
-import ./audit { Audit, Finding }
+import ./audit { Audit, Finding, UnknownStatus }
 import ./matching { Receipt }
 import ./summary { Customer, Totals }
 
@@ -10,6 +10,7 @@ data Document {
   messages: List<Finding>,
   unknown_receipts: List<Receipt>,
   ambiguous_receipts: List<Receipt>,
+  unknown_statuses: List<UnknownStatus>,
 }
 
 Document is Json
@@ -21,6 +22,7 @@ pub fn write(take report: Audit) -> Text {
       and document.messages == (old report).findings
       and document.unknown_receipts == (old report).unknown_receipts
       and document.ambiguous_receipts == (old report).ambiguous_receipts
+      and document.unknown_statuses == (old report).unknown_statuses
   }
 
   document = Document {
@@ -29,6 +31,7 @@ pub fn write(take report: Audit) -> Text {
     messages: take report.findings,
     unknown_receipts: take report.unknown_receipts,
     ambiguous_receipts: take report.ambiguous_receipts,
+    unknown_statuses: take report.unknown_statuses,
   }
 
   json.encode(document) + "\n"

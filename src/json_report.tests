@@ -1,4 +1,4 @@
-import ./samples { audit_day, receipt, sent }
+import ./samples { audit_day, receipt, sent, strange_receipt }
 
 test "the whole document" {
   report = audit_day(
@@ -15,9 +15,14 @@ test "the whole document" {
     `"attempts":[{"number":1,"state":"delivered"},{"number":2,"state":"no_receipt"}]}],`,
     `"unknown_receipts":`,
     `[{"carrier_id":"9","submitted_at":"2027-01-08T01:00:00.000Z","status":"failed"}],`,
-    `"ambiguous_receipts":[]}`,
+    `"ambiguous_receipts":[],"unknown_statuses":[]}`,
   ].join("")
   totals = `{"messages":1,"whole":0,"partial":0,"failed":0,"unresolved":1,"charges":CHARGES}`
   charges = `{"billed":1.6000,"overcharge":0.0000,"wording_cost":0.8000}`
   expect write(report) == expected.replace("TOTALS", totals).replace("CHARGES", charges) + "\n"
+}
+
+test "an unused receipt with a strange word is written as any interim one is" {
+  expect write(audit_day([], [strange_receipt("9", 4h, "BUFFRED")]))
+    .contains(`{"carrier_id":"9","submitted_at":"2027-01-08T01:00:00.000Z","status":"interim"}`)
 }

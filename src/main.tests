@@ -8,7 +8,9 @@ import ./delivery { Status }
 import ./matching { Receipt }
 import ./message { Message, SentPart }
 import ./period { Period }
-import ./samples { audit_day, gsm_json, midnight, receipt, sample_messages, sample_receipts, sent }
+import ./samples {
+  audit_day, gsm_json, midnight, receipt, sample_messages, sample_receipts, sent, strange_receipt,
+}
 
 with scenarios
 
@@ -39,7 +41,8 @@ fn said(id: Str, word: Str, after: Duration = 10h) -> Text {
 }
 
 fn receipt_json(listed: Receipt) -> Text {
-  said(listed.carrier_id, carrier_word(listed.status), listed.submitted_at - midnight())
+  word = listed.unknown_word else carrier_word(listed.status)
+  said(listed.carrier_id, word, listed.submitted_at - midnight())
 }
 
 fn page_json(items: [Text], next: Str? = none) -> Text {
@@ -418,7 +421,7 @@ table Edge    | after: Duration {
 type Minutes = Int where -3 <= it <= 3
 type CarrierId = x | y
 
-data DrawnReceipt { skew: Minutes, status: Status }
+data DrawnReceipt { skew: Minutes, status: Status? }  // none is a word that we don't know
 
 data DrawnPart {
   is_second: Bool,
@@ -444,7 +447,11 @@ fn drawn_records(drawn: [DrawnMessage]) -> (List<Message>, List<Receipt>) {
       })
 
       for told in drawn_part.receipts {
-        receipts.push(receipt(drawn_part.id.name, after + 1m * told.skew, told.status))
+        dated = after + 1m * told.skew
+        receipts.push(match told.status {
+          some(status) => receipt(drawn_part.id.name, dated, status)
+          none => strange_receipt(drawn_part.id.name, dated, "BUFFRED")
+        })
       }
     }
 
@@ -509,7 +516,9 @@ fn is_in_day(moment: Moment) -> Bool { midnight() <= moment < midnight() + 24h }
 
 type DrawnDay = List<DrawnMessage> where it.size <= 6
 
-test "the outcomes and the unused receipts agree with the model" (drawn: DrawnDay) {
+test "the outcomes, the unused receipts and the strange words agree with the model" (
+  drawn: DrawnDay,
+) {
   (messages, receipts) = drawn_records(drawn)
   Peers.messages = messages
   Peers.receipts = receipts
@@ -528,6 +537,15 @@ test "the outcomes and the unused receipts agree with the model" (drawn: DrawnDa
       .map(told => tries_that_fit(told, messages).size)
     expect report.at("unknown_receipts").items().count() == fit_counts.count(count => count == 0)
     expect report.at("ambiguous_receipts").items().count() == fit_counts.count(count => count > 1)
+
+    strange = receipts.count(told => {
+      is_ours = is_in_day(told.submitted_at)
+        or tries_that_fit(told, messages).any(((m, _)) => is_in_day(messages[m].accepted_at))
+      is_ours and told.unknown_word is not none
+    })
+
+    expect report.at("unknown_statuses").items().map(entry => entry.at("receipts").int()).sum()
+      == strange
   })
 }
 

@@ -1,5 +1,6 @@
 // Attaches receipts to the parts that they are about. The carrier reuses identifiers, so a receipt
 // also has to agree with its part on when that was submitted.
+import json { Json }
 import ./delivery { State, Status, is_state, state_after }
 
 // `message` is a position in the list of messages.
@@ -8,8 +9,14 @@ pub data PartId { message: Size, number: Int }
 // One try of a part: the identifier that the carrier gave it, and the gateway's time.
 pub data Submission { part: PartId, carrier_id: Text, submitted_at: Moment }
 
-// `submitted_at` is by the carrier's clock, and may be rounded to the minute.
-pub data Receipt { carrier_id: Text, submitted_at: Moment, status: Status }
+pub data Receipt {
+  carrier_id: Text,
+  submitted_at: Moment,  // by the carrier's clock, and perhaps rounded to the minute
+  status: Status,
+  unknown_word: Text? = none,  // what the carrier said, if we didn't understand it
+}
+
+pub Receipt is Json { skip unknown_word }
 
 // How far apart the two times may be.
 pub type Tolerance = Duration where it >= 0s

@@ -44,6 +44,10 @@ pub fn receipt(carrier_id: Str, after: Duration, status: Status = :delivered) ->
   Receipt { carrier_id, submitted_at: midnight() + after, status }
 }
 
+pub fn strange_receipt(carrier_id: Str, after: Duration, word: Str) -> Receipt {
+  Receipt { ..receipt(carrier_id, after, :interim), unknown_word: word }
+}
+
 pub fn audit_day(messages: [Message], receipts: [Receipt]) -> Audit {
   day = Period { start: midnight(), end: midnight() + 24h }
   audit.audit(day, messages, receipts, gsm_tables(), tolerance: 2m)

@@ -1,7 +1,7 @@
-// Writes the report for people. Every name from a server goes through `unicode.format_table`, which
-// makes it safe to show in a terminal.
+// Writes the report for people. Every name and word from a server goes through
+// `unicode.format_table`, which makes it safe to show in a terminal.
 import unicode { Align }
-import ./audit { Audit, Finding }
+import ./audit { Audit, Finding, UnknownStatus }
 import ./summary { Customer, Totals }
 
 type Row = List<Text>
@@ -86,6 +86,11 @@ fn messages(findings: [Finding]) -> Text {
   section("Messages", ["Customer", "Message", "Outcome", "Encoding", "Arrived", "Wording"], 4, rows)
 }
 
+fn unknown_statuses(entries: [UnknownStatus]) -> Text {
+  rows: List<Row> = entries.map(entry => [entry.status, "{entry.receipts}"])
+  section("Status words that weren't understood", ["Word", "Receipts"], 1, rows)
+}
+
 fn unused_receipts(report: Audit) -> Text {
   """
     Receipts that fit no part: {report.unknown_receipts.size}
@@ -102,6 +107,10 @@ pub fn write(report: Audit, lists_messages: Bool) -> Text {
     costly_characters(customers),
   ]
   if lists_messages { sections.push(messages(report.findings)) }
+  if not report.unknown_statuses.is_empty() {
+    sections.push(unknown_statuses(report.unknown_statuses))
+  }
+
   sections.push(unused_receipts(report))
   sections.join("\n")
 }

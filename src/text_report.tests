@@ -1,6 +1,6 @@
 import ./billing { Charges }
 import ./delivery { Outcome }
-import ./samples { audit_day, receipt, sample_messages, sample_receipts, sent }
+import ./samples { audit_day, receipt, sample_messages, sample_receipts, sent, strange_receipt }
 
 test "the whole report" {
   expect write(audit_day(sample_messages(), sample_receipts()), lists_messages: true) == """
@@ -89,6 +89,11 @@ test "nothing that a customer writes can control the terminal" {
   message = sent("m\u{1b}", "a".repeat(100) + "\u{1b}", 1h, ["1", "2", "3"], customer: "\u{1b}[2J")
   text = write(audit_day([message], []), lists_messages: true)
   expect text.contains("U+001B") and not text.contains("\u{1b}")
+}
+
+test "nor can a status word, and it can't add a line" {
+  report = audit_day([], [strange_receipt("1", 1h, "\u{1b}[2J\nA\u{202e}")])
+  expect has_row(write(report, lists_messages: false), "\u{fffd}[2J\u{fffd}A\u{fffd} 1")
 }
 
 test describe {
