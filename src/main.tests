@@ -129,6 +129,12 @@ fn rows(report: Str) -> Text {
 
 fn json_member(name: Str) -> Text { json.parse(run_day("--json").stdout).at(name).json() }
 
+// The run exited with 1 and no report, and its error has each of the words.
+fn expect_stop(run: CommandResult, words: [Text]) {
+  expect run is CommandResult { exit_code: 1, stdout: "", .. }
+  for word in words { expect run.stderr.contains(word) }
+}
+
 // ## Tests
 
 test "it reports on a day" {
@@ -316,6 +322,41 @@ test "a report that can't be written ends with 3" {
     process = start_command("2027-01-08 --tables gsm.json")
     process.close_output()
     expect process.wait_for_exit(1m) == 3
+  })
+}
+
+// ## Where a list ends
+
+test "a page with no next stops the run" {
+  (name, body) = each(
+    ("gateway", `{"items":[` + json.encode(m1()) + `],"next_cursor":"1"}`),
+    ("carrier", `{"items":[]}`),
+  )
+  Peers.scripts[name] = [body]
+  with_servers(() => expect_stop(run_day(), ["the {name}'s", "next"]))
+}
+
+fn empty_pages(count: Size, prefix: Str) -> List<Text> {
+  List.filled_by(count, i => page_json([], "{prefix}{i}"))
+}
+
+test "there may be 99 empty pages in a row, and a hundredth if it ends the list" {
+  Peers.scripts["gateway"] = empty_pages(99, "a")
+    + [page_json([json.encode(m1())], "b")]
+    + empty_pages(99, "c")
+    + [page_json([])]
+  with_servers(() => {
+    expect json_member("totals").starts_with(`{"messages":1,`)
+    expect Peers.scripts["gateway"].is_empty()
+  })
+}
+
+test "any other hundredth empty page stops the run, and no more are asked for" {
+  name = each("gateway", "carrier")
+  Peers.scripts[name] = empty_pages(101, "a") + [page_json([])]
+  with_servers(() => {
+    expect_stop(run_day(), ["the {name}'s", "100 empty pages"])
+    expect Peers.scripts[name].size == 2
   })
 }
 
