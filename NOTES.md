@@ -16,8 +16,6 @@
 - **Should one bad record stop the report?** It does, even if it's in the hour before or after the
   chosen days, and so does a message that gains a part between two overlapping pages. The alternative
   is to report the rest, with a warning.
-- **Can the servers give a total for each list?** Without one, a list that ends early, or a `next` that
-  has another name, gives a report that looks complete. A list that never ends is read for ever.
 
 ## Rules that must always hold
 1. A message counts as delivered only when every part does.
@@ -26,7 +24,7 @@
 4. A character that takes two units is never divided between parts.
 5. A text is never said to need more parts than it does, so no overcharge is hidden.
 6. No shilling is blamed twice: the overcharge and the cost of wording never exceed the bill.
-7. No report is printed from half of the data.
+7. No report is printed unless every list was read to a page that says it's the last.
 8. A word that we don't know never makes a part delivered or failed, and never changes what a final
    receipt settled.
 

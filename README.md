@@ -59,8 +59,12 @@ file, and 3 if the output was lost.
 ## The servers
 Both take a bearer token and `?from=TIME&to=TIME`, in RFC 3339, where `to` is excluded. Both answer
 with `{"items": [...], "next": "CURSOR"}`, and are asked again with `&cursor=CURSOR` until `next` is
-null or missing. demo/day.json shows the items. They're asked about the chosen days, and separately
-about the hours around any part that was submitted far from those.
+null. demo/day.json shows the items. They're asked about the chosen days, and separately about the
+hours around any part that was submitted far from those.
+
+A page with no `next` stops the run. So does a cursor that comes round again, and the hundredth empty
+page in a row unless it ends the list. The servers give no totals, so a list that ends properly is
+trusted to be complete.
 
 - The gateway's `GET /messages` lists each message that was accepted in that time, or had a part
   submitted in it. `part_count` is how many parts the gateway cut it into, and `parts` has an entry
@@ -108,13 +112,13 @@ Proved of a run:
   that are used were read before the messages.
 - Every receipt that the carrier listed is kept, with its own identifier, time and meaning. One
   with a word that we don't know is interim, so it settles nothing and undoes nothing.
-- A report is printed only after both lists were read to a last page, with no page that failed. It's
-  written from the audit of those lists, with the chosen days and tolerance.
+- A report is printed only after every list was read to a page whose `next` is null, with no page
+  that failed. It's written from the audit of those lists, with the chosen days and tolerance.
 
 Only tested:
 - That a run succeeds when the servers answer well, and its exit code when they don't.
 - That the days between the chosen ones and a distant part aren't read.
-- Putting times and cursors in a request, joining the pages, and retries.
+- Putting times and cursors in a request, joining the pages, the limit on empty pages, and retries.
 - The text report, down to which number goes in which column, the JSON's spelling, and the order of
   the costly characters.
 - That tables/gsm.json is GSM's alphabet.

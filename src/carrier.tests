@@ -1,7 +1,8 @@
 import ./samples { midnight, receipt, strange_receipt }
 
 fn read_one(word: Str) -> List<Receipt> {
-  body = `{"items":[{"id":"7","submitted_at":"2027-01-08T01:00:00+03:00","status":"WORD"}]}`
+  item = `{"id":"7","submitted_at":"2027-01-08T01:00:00+03:00","status":"WORD"}`
+  body = `{"items":[` + item + `],"next":null}`
   carrier = Carrier { api: web.Client { site: web.site("https://carrier.example") } }
   var http = web.FakeHttp { replies: [web.reply(200, body.replace("WORD", word))] }
   with Http = edit http {

@@ -2,8 +2,8 @@ import json
 import ./samples { midnight, sent }
 
 fn page(messages: [Message], next: Str? = none) -> Text {
-  more = if next is some(cursor) { `,"next":` + json.quote(cursor) } else { "" }
-  `{"items":` + json.encode(messages) + more + "}"
+  cursor = if next is some(given) { json.quote(given) } else { "null" }
+  `{"items":` + json.encode(messages) + `,"next":` + cursor + "}"
 }
 
 fn read(edit http: web.FakeHttp, days: Size = 1) -> List<Message> {

@@ -4,8 +4,11 @@ import json { Json }
 import web
 import ./period { Period }
 
-data Page<T> { items: List<T>, next: Text? }
+// `next` is none if it's missing, and some(none) if it's null.
+data Page<T> { items: List<T>, next: Text?? }
 Page<T: Json> is Json
+
+const max_empty_pages = 100  // in a row
 
 // Reading changes nothing, so a call that fails can simply be made again.
 pub fn with_retries(api: web.Client) -> web.Client {
@@ -14,18 +17,25 @@ pub fn with_retries(api: web.Client) -> web.Client {
 }
 
 // Returns the items of every page, or fails.
-pub fn read_all<T: Json + Owned>(api: web.Client, path: Url, period: Period) -> List<T> {
+pub fn read_all<T: Json + Copy + Owned>(api: web.Client, path: Url, period: Period) -> List<T> {
   claim if succeeds { web.Client.get_json never failed }
   claim if succeeds {
-    any web.Client.get_json<Page<T>>(_, _) returned page { page.next is none }
+    last web.Client.get_json<Page<T>> returned page and page.next is some(none)
   }
 
   first_page: Url = "{path}?from={period.start}&to={period.end}"
-  var items = List<T>(), cursor: Text? = none, cursors = Set<Text>()
+  var items = List<T>(), cursor: Text? = none, cursors = Set<Text>(), empty_pages = 0
   loop {
     page = api.get_json<Page<T>>(first_page.add_query_param("cursor", cursor))
+    empty_pages = if page.items.is_empty() { empty_pages + 1 } else { 0 }
     items.append(take page.items)
-    next = page.next else return items
+
+    given = page.next else fail error.other("a page has no \"next\", so there may be more")
+    next = given else return items
+    if empty_pages == max_empty_pages {
+      fail error.other("it sent {max_empty_pages} empty pages in a row")
+    }
+
     if cursors.has(next) { fail error.other("its pages go round in a circle") }
     cursors.add(next)
     cursor = next

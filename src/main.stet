@@ -14,6 +14,7 @@ import ./carrier
 import ./gateway
 import ./gathering
 import ./json_report
+import ./listing
 import ./matching { Tolerance }
 import ./period
 import ./summary
@@ -47,6 +48,7 @@ claim before io.write_stdout(_) {
   gathering.gather returned _ and web.Client.get_json never failed
 }
 
+claim before io.write_stdout(_) { listing.read_all never failed }
 claim never uses Stdout except [io.write_stdout, cli.read, cli.report]
 
 fn run(options: Options) {

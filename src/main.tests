@@ -282,7 +282,7 @@ test "a reply that isn't a page ends the run" {
 
 test "a page may have 16 MiB, and no more" {
   (extra, exit_code) = each((0, 0), (1, 1))
-  page = `{"items":[]}`.pad_end((16 << 20) + extra)
+  page = page_json([]).pad_end((16 << 20) + extra)
   with_servers(() => {
     set_peer_behavior("carrier", Behavior { body: page })
     expect run_day().exit_code == exit_code
