@@ -360,6 +360,72 @@ test "any other hundredth empty page stops the run, and no more are asked for" {
   })
 }
 
+// ## Messages that are listed twice
+
+// Has the gateway list each of the messages on a page of its own, as one list.
+fn gateway_pages(messages: [Message]) {
+  Peers.scripts["gateway"] = List.filled_by(messages.size, i => {
+    page_json([json.encode(messages[i])], if i + 1 < messages.size { "{i}" } else { none })
+  })
+}
+
+// Has the gateway answer each of its next lists with one of the messages.
+fn gateway_lists(messages: [Message]) {
+  Peers.scripts["gateway"] = messages.map(message => page_json([json.encode(message)]))
+}
+
+fn m2_with(positions: [Int]) -> Message {
+  Message { ..m2(), parts: positions.map(at => m2().parts[at]) }
+}
+
+test "a message that gains a part between two pages counts once, whichever comes first" {
+  Peers.receipts = [receipt("b1", 10h), receipt("b2", 10h)]
+  gateway_pages(if each(true, false) { [m2_with([0]), m2()] } else { [m2(), m2_with([0])] })
+  with_servers(() => {
+    run = run_day()
+    expect run == CommandResult {
+      stdout: text_report.write(audit_day([m2()], Peers.receipts), lists_messages: false),
+    }
+
+    expect rows(run.stdout).contains("(all) 1 1 0 0 0 1.6000 ")
+  })
+}
+
+test "two listings that each have a part that the other lacks stop the run" {
+  gateway_pages([m2_with([0]), m2_with([1])])
+  with_servers(() => expect_stop(run_day(), ["m2"]))
+}
+
+// The gateway is asked for the day, and then for the day again and for the 20th.
+fn m2_held() -> Message {
+  var held = m2()
+  held.parts[1].submitted_at += 24h * 12
+  held
+}
+
+test "a message that's listed alike for two stretches of time is whole" {
+  Peers.messages = [m2_held()]
+  Peers.receipts = [receipt("b1", 10h), receipt("b2", 10h + 24h * 12)]
+  with_servers(() => {
+    expect rows(run_day().stdout).contains("(all) 1 1 0 0 0 1.6000 ")
+  })
+}
+
+test "a price that differs in any one of a message's lists stops the run" {
+  var listings = List.filled(3, m2_held())
+  listings[each(2, 1, 0)].price_per_part = 5
+  gateway_lists(listings)
+  with_servers(() => expect_stop(run_day(), ["m2"]))
+}
+
+test "the fuller listing is used, even if the gateway leaves a part out when it's asked again" {
+  Peers.receipts = [receipt("b1", 10h), receipt("b2", 10h + 24h * 12)]
+  gateway_lists([m2_held(), m2_with([0]), m2_with([0])])
+  with_servers(() => {
+    expect rows(run_day().stdout).contains("(all) 1 1 0 0 0 1.6000 ")
+  })
+}
+
 // ## Status words that we don't know
 
 // Has the carrier list these receipts in each of the next three runs.
