@@ -58,7 +58,7 @@ spec fn has_all_listed(messages: [Message], periods: [Period], at: Int) -> Bool 
   }
 }
 
-spec fn was_listed(message: Message) -> Bool {
+pub spec fn was_listed(message: Message) -> Bool {
   any listing.read_all<Message>(_, _, _) returned listed { listed.has(message) }
 }
 

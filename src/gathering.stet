@@ -1,9 +1,9 @@
 // Decides what to ask the two servers, so that every part of a period's messages can be settled.
 import error
 import ./carrier { Carrier }
-import ./gateway { Gateway }
+import ./gateway { Gateway, was_listed }
 import ./matching { Receipt, Tolerance }
-import ./message { Message }
+import ./message { Message, contradict, is_fuller }
 import ./period { Period, covers, merged }
 
 pub data Records { messages: List<Message>, receipts: List<Receipt> }
@@ -90,6 +90,27 @@ pub fn gather(gateway: Gateway, carrier: Carrier, period: Period, tolerance: Tol
   claim if succeeds {
     any Gateway.messages(_, asked) returned messages {
       messages == result.messages and reaches(asked, tolerance * 2, period, result.messages)
+    }
+  }
+
+  // Each message is there once, as its fullest listing on any page of any list.
+  claim if succeeds { result.messages.all_distinct(message => message.id) }
+  claim if succeeds {
+    every kept in result.messages { was_listed(kept) }
+  }
+
+  claim if succeeds {
+    every listed: Message {
+      if was_listed(listed) {
+        any kept in result.messages { kept == listed or is_fuller(kept, listed) }
+      }
+    }
+  }
+
+  // No report rests on two listings that contradict each other.
+  claim if succeeds {
+    every a: Message {
+      every b: Message { not (was_listed(a) and was_listed(b) and contradict(a, b)) }
     }
   }
 

@@ -19,3 +19,23 @@ pub data Message {
 } where parts.all(sent => sent.number <= part_count), "has a part whose number is above part_count"
 
 pub Message is Json
+
+// The two differ only in that `fuller` has every entry of the other's `parts`, and more.
+pub spec fn is_fuller(fuller: Message, other: Message) -> Bool {
+  fuller.id == other.id
+    and fuller.customer == other.customer
+    and fuller.accepted_at == other.accepted_at
+    and fuller.text == other.text
+    and fuller.price_per_part == other.price_per_part
+    and fuller.billed_parts == other.billed_parts
+    and fuller.part_count == other.part_count
+    and fuller.parts.size > other.parts.size
+    and every sent: SentPart {
+      fuller.parts.count(entry => entry == sent) >= other.parts.count(entry => entry == sent)
+    }
+}
+
+// Two listings of one message that can't count as one.
+pub spec fn contradict(a: Message, b: Message) -> Bool {
+  a.id == b.id and a != b and not is_fuller(a, b) and not is_fuller(b, a)
+}
