@@ -14,8 +14,7 @@
 - **Should only the fewest characters be blamed?** We blame all that add units. A text with twenty `|`
   and one `€` lists both at its full cost, even where replacing the `|` alone would save the part.
 - **Should one bad record stop the report?** It does, even if it's in the hour before or after the
-  chosen days, and so does a message that gains a part between two overlapping pages. The alternative
-  is to report the rest, with a warning.
+  chosen days. The alternative is to report the rest, with a warning.
 
 ## Rules that must always hold
 1. A message counts as delivered only when every part does.
@@ -27,6 +26,7 @@
 7. No report is printed unless every list was read to a page that says it's the last.
 8. A word that we don't know never makes a part delivered or failed, and never changes what a final
    receipt settled.
+9. A message is billed once, and no report rests on two listings that contradict each other.
 
 ## Other rules that a user would notice
 - A message belongs to the day on which the gateway accepted it, however late its parts went out. An
@@ -40,8 +40,9 @@
 - A character is blamed only if its message was billed more for its wording. In a Unicode text,
   extension characters are blamed only if they'd still cost a part with the others replaced.
 - The report never shows a message's text, apart from its costly characters.
-- A message that the gateway lists twice counts once. If the two differ, the run fails, unless they
-  were listed for different stretches of time and have the same `accepted_at`. Then the first is used.
+- Every two listings of a message are compared, even if a third is fuller than both, or the gateway was
+  asked about the same time again. An entry that's in `parts` twice is two entries. The same entries in
+  another order, with none added, are a difference, and stop the run.
 - A receipt with a word that we don't know is matched like any other. If it's unused, it's counted as
   that too, and the JSON lists it as `interim`.
 - One bad record fails the run: a `status` that's missing or isn't a string, a part number above

@@ -68,7 +68,9 @@ trusted to be complete.
 
 - The gateway's `GET /messages` lists each message that was accepted in that time, or had a part
   submitted in it. `part_count` is how many parts the gateway cut it into, and `parts` has an entry
-  for each time that one was handed to the carrier.
+  for each time that one was handed to the carrier. Two listings of a message, on any pages of any
+  lists, count once if they're equal, or differ only in that one's `parts` has every entry of the
+  other's and more. The fuller is used. Any other difference stops the run.
 - The carrier's `GET /receipts` lists every receipt so far whose `submitted_at` is in that time. That
   is when the carrier took the part, as in SMPP's "submit date". `DELIVRD` means delivered. `UNDELIV`,
   `EXPIRED`, `REJECTD` and `DELETED` mean failed. `ENROUTE`, `ACCEPTD` and `UNKNOWN` settle nothing,
@@ -109,7 +111,9 @@ Proved of the totals:
 Proved of a run:
 - The carrier is asked for the days and for every part of their messages, with the tolerance on each
   side, and the gateway for twice that, so that any rival for a receipt is asked for too. The receipts
-  that are used were read before the messages.
+  that are used were read before the gateway was last asked.
+- Each message that the gateway listed is kept once, as its fullest listing. No report is printed if
+  any two listings contradict each other, and a listing is refused only if it contradicts another.
 - Every receipt that the carrier listed is kept, with its own identifier, time and meaning. One
   with a word that we don't know is interim, so it settles nothing and undoes nothing.
 - A report is printed only after every list was read to a page whose `next` is null, with no page

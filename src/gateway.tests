@@ -1,5 +1,7 @@
+import error
 import json
 import ./samples { midnight, sent }
+import ./versions { Versions }
 
 fn page(messages: [Message], next: Str? = none) -> Text {
   cursor = if next is some(given) { json.quote(given) } else { "null" }
@@ -8,12 +10,16 @@ fn page(messages: [Message], next: Str? = none) -> Text {
 
 fn read(edit http: web.FakeHttp, days: Size = 1) -> List<Message> {
   gateway = Gateway { api: web.Client { site: web.site("https://gateway.example") } }
-  with Http = edit http {
+  listed = with Http = edit http {
     gateway.messages(List.filled_by(days, day => Period {
       start: midnight() + 24h * day,
       end: midnight() + 24h * (day + 1),
     }))
   }
+
+  var versions = Versions.new()
+  versions.add_all(listed)
+  versions.fullest
 }
 
 fn answering(bodies: [Text]) -> web.FakeHttp {
@@ -45,7 +51,7 @@ test "a message that gains a part between the lists for two periods counts once"
   earlier = Message { ..later, parts: [later.parts[0]] }
   b = sent("b", "hi", 25h, ["3"])
   var http = answering([page([earlier]), page([later, b])])
-  expect read(edit http, days: 2) == [earlier, b]
+  expect read(edit http, days: 2) == [later, b]
 }
 
 test "two messages with one id are refused, even from the lists for two periods" {

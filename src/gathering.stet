@@ -2,9 +2,11 @@
 import error
 import ./carrier { Carrier }
 import ./gateway { Gateway, was_listed }
+import ./listing
 import ./matching { Receipt, Tolerance }
 import ./message { Message, contradict, is_fuller }
 import ./period { Period, covers, merged }
+import ./versions { Versions }
 
 pub data Records { messages: List<Message>, receipts: List<Receipt> }
 
@@ -79,8 +81,13 @@ pub spec fn reaches(
 // Returns the period's messages, each receipt that could be about one of their parts, and each
 // other message that such a receipt could be about.
 pub fn gather(gateway: Gateway, carrier: Carrier, period: Period, tolerance: Tolerance) -> Records {
-  // Both lists come from one round, so the receipts were read before the messages.
-  claim if succeeds { last read_spans returned records and records == result }
+  claim if succeeds { listing.nothing_failed() }
+
+  // The receipts come from the last round, so they were read before its messages.
+  claim if succeeds {
+    last read_spans returned records and records.receipts == result.receipts
+  }
+
   claim if succeeds {
     any Carrier.receipts(_, asked) returned receipts {
       receipts == result.receipts and reaches(asked, tolerance, period, result.messages)
@@ -88,8 +95,8 @@ pub fn gather(gateway: Gateway, carrier: Carrier, period: Period, tolerance: Tol
   }
 
   claim if succeeds {
-    any Gateway.messages(_, asked) returned messages {
-      messages == result.messages and reaches(asked, tolerance * 2, period, result.messages)
+    any Gateway.messages(_, asked) returned _ {
+      reaches(asked, tolerance * 2, period, result.messages)
     }
   }
 
@@ -116,13 +123,18 @@ pub fn gather(gateway: Gateway, carrier: Carrier, period: Period, tolerance: Tol
 
   // A part may be scheduled for weeks later, or dated by a clock that was reset. It then gets a
   // span of its own, so that the traffic in between isn't read.
-  var spans: List<Period> = [period.widened(slack)]
+  var spans: List<Period> = [period.widened(slack)], versions = Versions.new()
   loop {
     invariant covers(spans, period.start, period.end)
+    invariant every message: Message { versions.has(message) == was_listed(message) }
 
-    records = read_spans(gateway, carrier, period, spans, tolerance)
-    missed = times_outside(spans, period, records.messages)
-    if missed.is_empty() { return records }
+    Records { messages, receipts } = read_spans(gateway, carrier, period, spans, tolerance)
+    versions.add_all(messages) catch reason {
+      fail Unreadable { source: "the gateway's messages", reason }
+    }
+
+    missed = times_outside(spans, period, versions.fullest)
+    if missed.is_empty() { return Records { messages: versions.fullest, receipts } }
     spans = merged(spans + missed.map(time => Period { start: time - slack, end: time + slack }))
   }
 }

@@ -16,6 +16,9 @@ pub fn with_retries(api: web.Client) -> web.Client {
   web.Client { ..api, timeout: 30s, retry }
 }
 
+// No list has been given up so far, and no page.
+pub spec fn nothing_failed() -> Bool { read_all never failed and web.Client.get_json never failed }
+
 // Returns the items of every page, or fails.
 pub fn read_all<T: Json + Copy + Owned>(api: web.Client, path: Url, period: Period) -> List<T> {
   claim if succeeds { web.Client.get_json never failed }

@@ -8,7 +8,6 @@ import io
 import settings
 import system
 import time
-import web
 import ./audit
 import ./carrier
 import ./gateway
@@ -44,11 +43,7 @@ fn read_tables(file: Path) -> Tables {
 }
 
 // No report is printed from half of the data. Nothing else is printed, apart from the help.
-claim before io.write_stdout(_) {
-  gathering.gather returned _ and web.Client.get_json never failed
-}
-
-claim before io.write_stdout(_) { listing.read_all never failed }
+claim before io.write_stdout(_) { gathering.gather returned _ and listing.nothing_failed() }
 claim never uses Stdout except [io.write_stdout, cli.read, cli.report]
 
 fn run(options: Options) {
