@@ -426,6 +426,21 @@ test "the fuller listing is used, even if the gateway leaves a part out when it'
   })
 }
 
+// ## Bad records
+
+test "a bad message is named, with its field" {
+  bad = json.encode(m2()).replace("0.8000", "0.123456")
+  Peers.scripts["gateway"] = [page_json([json.encode(m1()), bad])]
+  with_servers(() => expect_stop(run_day(), ["m2", "items[1].price_per_part"]))
+}
+
+test "a receipt whose status isn't a string is named, even beside the day" {
+  good = said("zz", "DELIVRD", each(10h, 24h + 30m))
+  status = each(`,"status":null`, `,"status":2`, `,"status":["DELIVRD"]`, "")
+  Peers.scripts["carrier"] = [page_json([good.replace(`,"status":"DELIVRD"`, status)])]
+  with_servers(() => expect_stop(run_day(), ["zz", "status"]))
+}
+
 // ## Status words that we don't know
 
 // Has the carrier list these receipts in each of the next three runs.
