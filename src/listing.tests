@@ -1,4 +1,16 @@
-import ./samples { midnight }
+import ./message { Message }
+import ./samples { midnight, sent }
+
+fn answering(bodies: [Text]) -> web.FakeHttp {
+  web.FakeHttp { replies: bodies.map(body => web.reply(200, body)) }
+}
+
+fn read<T: Json + Copy + Owned>(edit http: web.FakeHttp) -> List<T> {
+  api = web.Client { site: web.site("https://server.example") }
+  with Http = edit http {
+    read_all<T>(api, "/items", Period { start: midnight(), end: midnight() + 24h })
+  }
+}
 
 // A page that has one item, or a run of pages that have none.
 type Pages = with_item | few_empty(Few) | many_empty(Many)
@@ -34,14 +46,8 @@ test "a list is read exactly if it says that it ends, with no hundred empty page
 
   bodies.push("\{\"items\":[{if last_has_item { "7" } else { "" }}]{ending.members}\}")
 
-  var http = web.FakeHttp { replies: bodies.map(body => web.reply(200, body)) }
-  api = web.Client { site: web.site("https://server.example") }
-  items: List<Int>? = with Http = edit http {
-    read_all<Int>(api, "/items", Period { start: midnight(), end: midnight() + 24h }) catch _ {
-      none
-    }
-  }
-
+  var http = answering(bodies)
+  items: List<Int>? = read<Int>(edit http) catch _ { none }
   if shape.find_bytes(".".repeat(100)) is some(at) {
     expect items is none and http.sent.size == at + 100
   } else if ending == :null_next {
@@ -49,4 +55,53 @@ test "a list is read exactly if it says that it ends, with no hundred empty page
   } else {
     expect items is none and http.sent.size == bodies.size
   }
+}
+
+// Why a page with these items is refused, as a list of messages.
+fn refusal(items: [Text]) -> Text {
+  var http = answering([`{"items":[` + items.join(",") + `],"next":null}`])
+  _ = read<Message>(edit http) catch e { return e.operator_message() }
+  "accepted"
+}
+
+type Field =
+  | customer
+  | accepted_at
+  | text
+  | price_per_part
+  | billed_parts
+  | part_count
+  | parts
+  | number
+  | carrier_id
+  | submitted_at
+
+// What's put in place of a member's name. The member's own value goes to one that isn't read.
+table Damage | members: Str {
+  missing    | `"other":`
+  null_value | `"NAME":null,"other":`
+  wrong_type | `"NAME":{},"other":`
+  twice      | `"NAME":1,"NAME":`
+}
+
+type Position = Int where 0 <= it < 3
+
+test "whatever is wrong with a record, the error has that field, and its id and no other's" (
+  field: Field,
+  damage: Damage,
+  position: Position,
+  is_id_last: Bool,
+) {
+  var items = List.filled_by(3, i => json.encode(sent("id-{i}", "hi", 1h, ["1"])))
+  id = "\"id\":\"id-{position}\""
+  if is_id_last {
+    items[position] = items[position].replace(id + ",", "").replace("]}", "],{id}\}")
+  }
+
+  items[position] =
+    items[position].replace("\"{field.name}\":", damage.members.replace("NAME", field.name))
+
+  reason = refusal(items)
+  expect reason.contains("items[{position}].") and reason.contains(field.name)
+  for i in 0..3 { expect reason.contains("id-{i}") == (i == position) }
 }
