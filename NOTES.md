@@ -13,8 +13,6 @@
   into ' and so sends fewer parts than the tables call for, the message stays unresolved for good.
 - **Should only the fewest characters be blamed?** We blame all that add units. A text with twenty `|`
   and one `€` lists both at its full cost, even where replacing the `|` alone would save the part.
-- **Should one bad record stop the report?** It does, even if it's in the hour before or after the
-  chosen days. The alternative is to report the rest, with a warning.
 
 ## Rules that must always hold
 1. A message counts as delivered only when every part does.
@@ -45,9 +43,9 @@
   another order, with none added, are a difference, and stop the run.
 - A receipt with a word that we don't know is matched like any other. If it's unused, it's counted as
   that too, and the JSON lists it as `interim`.
-- One bad record fails the run: a `status` that's missing or isn't a string, a part number above
+- A record is bad if it has a `status` that's missing or isn't a string, a part number above
   `part_count`, a `part_count` above 255, more than 65,535 billed parts, or a price that's negative,
-  above KES 1,000 or has more than four decimal places. So does a page of more than 16 MiB.
+  above KES 1,000 or has more than four decimal places. A page of more than 16 MiB stops the run too.
 - A call is tried up to four times, for 30 s each. It gets fewer if the server asks for a wait of
   minutes, or has been failing most calls for a while. A page that's cut off and gave no length isn't
   asked for again.

@@ -66,6 +66,9 @@ A page with no `next` stops the run. So does a cursor that comes round again, an
 page in a row unless it ends the list. The servers give no totals, so a list that ends properly is
 trusted to be complete.
 
+One bad record stops the run, even if it's beside the chosen days. The error gives the record's `id`,
+if that's a string, and the field that's wrong.
+
 - The gateway's `GET /messages` lists each message that was accepted in that time, or had a part
   submitted in it. `part_count` is how many parts the gateway cut it into, and `parts` has an entry
   for each time that one was handed to the carrier. Two listings of a message, on any pages of any
@@ -120,7 +123,7 @@ Proved of a run:
   that failed. It's written from the audit of those lists, with the chosen days and tolerance.
 
 Only tested:
-- That a run succeeds when the servers answer well, and its exit code when they don't.
+- That a run succeeds when the servers answer well, and its exit code and error when they don't.
 - That the days between the chosen ones and a distant part aren't read.
 - Putting times and cursors in a request, joining the pages, the limit on empty pages, and retries.
 - The text report, down to which number goes in which column, the JSON's spelling, and the order of

@@ -105,3 +105,22 @@ test "whatever is wrong with a record, the error has that field, and its id and 
   expect reason.contains("items[{position}].") and reason.contains(field.name)
   for i in 0..3 { expect reason.contains("id-{i}") == (i == position) }
 }
+
+test "a record with no id that's a string is still refused, by its place" {
+  good = json.encode(sent("a", "hi", 1h, ["1"]))
+  expect refusal([good, good.replace(`"id":"a"`, `"id":7`)]).starts_with("items[1].id: ")
+  expect refusal([good, good.replace(`"id":"a",`, ""), "7"]).starts_with("items[1].id: ")
+  expect refusal([good, "null"]).starts_with("items[1]: ")
+}
+
+test "a record whose fields don't fit together is named, and its id can't control the terminal" {
+  bad = json.encode(sent("a\u{1b}[2J", "hi", 1h, ["1"])).replace(`"number":1`, `"number":2`)
+  expect refusal([bad])
+    == `record "a\x1b[2J": items[0]: has a part whose number is above part_count`
+}
+
+test "a page is asked for as JSON" {
+  var http = answering([`{"items":[7],"next":null}`])
+  expect read<Int>(edit http) == [7]
+  expect http.sent[0].header("accept") == "application/json"
+}
