@@ -57,7 +57,7 @@ fn page(items: [Text], request: PeerRequest) -> FakeResponse {
 }
 
 fn time_asked(request: PeerRequest, name: Str) -> Moment {
-  time.parse(request.query.get(name) else "") else panic("a request has both of its times")
+  time.parse(request.query.get(name) else "") else panic("a request has both times, in RFC 3339")
 }
 
 Servers is Peers {
@@ -698,5 +698,41 @@ test "wherever the parts lie, they're settled, and only the hours around them ar
       for_parts = 3h * minutes.count(away => asked.has(midnight() + 1m * away))
       expect asked.end - asked.start <= for_day + for_parts
     }
+  })
+}
+
+// ## Times that RFC 3339 can't write
+
+fn at_time(text: Str) -> Moment { time.parse(text) else panic("that's a time") }
+
+test "a part at the very end of 9999, or the start of year 0, stops the run and is named" {
+  var far = m1()
+  far.parts[0].submitted_at = at_time(each("9999-12-31T23:59:59Z", "0000-01-01T00:00:00Z"))
+  Peers.messages = [m2(), far]
+  with_servers(() => {
+    run = run_day()
+    expect_stop(run, ["m1"])
+    expect not run.stderr.contains("m2")
+  })
+}
+
+test "such a part does no harm if its message is another day's" {
+  var far = sent("far", "hi", -1m, ["1"])
+  far.parts[0].submitted_at = at_time("9999-12-31T23:59:59Z")
+  Peers.messages.push(far)
+  with_servers(() => {
+    expect run_day() == CommandResult { stdout: sample_report() }
+  })
+}
+
+test "days and a tolerance that reach such a time are refused before any call" {
+  with_servers(() => {
+    options = each("0000-01-01", "9999-12-31 --tolerance 1h", "2027-01-08 --tolerance 9000000h")
+    expect run_command("{options} --tables gsm.json")
+      is CommandResult { exit_code: 2, stdout: "", .. }
+    expect Peers.calls == 0
+    expect run_command(
+      "0000-01-02 --through 9999-12-31 --tolerance 59m --tables gsm.json"
+    ).exit_code == 0
   })
 }
