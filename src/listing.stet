@@ -50,6 +50,7 @@ fn bad_record<T: Json + Owned>(body: [u8]) -> error.Error? {
 
 // Returns the items of every page, or fails.
 pub fn read_all<T: Json + Copy + Owned>(api: web.Client, path: Url, period: Period) -> List<T> {
+  proved require period.is_writable()
   claim if succeeds { read_page never failed }
   claim if succeeds { last read_page<T> returned page and page.next is some(none) }
 

@@ -24,6 +24,14 @@ pub fn Period.widened(self, margin: Duration) -> Period {
   Period { start: @start - margin, end: @end + margin }
 }
 
+// RFC 3339 has four digits for the year, so it runs from 0000-01-01 to the end of 9999-12-31.
+fn is_rfc_3339(moment: Moment) -> Bool {
+  -62_167_219_200 * 1_000_000 <= moment.micros() < 253_402_300_800 * 1_000_000
+}
+
+// Both of its ends can be put in a request.
+pub fn Period.is_writable(self) -> Bool { is_rfc_3339(@start) and is_rfc_3339(@end) }
+
 // One of the periods has all the time from `start` up to `end`.
 pub spec fn covers(periods: [Period], start: Moment, end: Moment) -> Bool {
   any period in periods { period.start <= start and end <= period.end }
