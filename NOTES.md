@@ -46,6 +46,9 @@
 - A record is bad if it has a `status` that's missing or isn't a string, a part number above
   `part_count`, a `part_count` above 255, more than 65,535 billed parts, or a price that's negative,
   above KES 1,000 or has more than four decimal places. A page of more than 16 MiB stops the run too.
+- The servers are asked about an hour and up to twice the tolerance on each side of the chosen days,
+  and of a distant part. If that leaves the years 0 to 9999, nothing more is asked. For a part, the run
+  stops and names its message. For the days, it's a bad option, and the run ends with 2.
 - A call is tried up to four times, for 30 s each. It gets fewer if the server asks for a wait of
   minutes, or has been failing most calls for a while. A page that's cut off and gave no length isn't
   asked for again.

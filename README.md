@@ -60,7 +60,8 @@ file, and 3 if the output was lost.
 Both take a bearer token and `?from=TIME&to=TIME`, in RFC 3339, where `to` is excluded. Both answer
 with `{"items": [...], "next": "CURSOR"}`, and are asked again with `&cursor=CURSOR` until `next` is
 null. demo/day.json shows the items. They're asked about the chosen days, and separately about the
-hours around any part that was submitted far from those.
+hours around any part that was submitted far from those. If RFC 3339 can't write those hours, as at the
+end of 9999, the run stops and names the message.
 
 A page with no `next` stops the run. So does a cursor that comes round again, and the hundredth empty
 page in a row unless it ends the list. The servers give no totals, so a list that ends properly is
@@ -115,6 +116,7 @@ Proved of a run:
 - The carrier is asked for the days and for every part of their messages, with the tolerance on each
   side, and the gateway for twice that, so that any rival for a receipt is asked for too. The receipts
   that are used were read before the gateway was last asked.
+- No request is made for a time outside RFC 3339's years, 0 to 9999.
 - Each message that the gateway listed is kept once, as its fullest listing. No report is printed if
   any two listings contradict each other, and a listing is refused only if it contradicts another.
 - Every receipt that the carrier listed is kept, with its own identifier, time and meaning. One

@@ -26,6 +26,7 @@ ListedReceipt is Json
 
 // Returns every receipt so far for the parts that the carrier took in the periods.
 pub fn Carrier.receipts(self, periods: [Period]) -> List<Receipt> {
+  proved require every period in periods { period.is_writable() }
   claim if succeeds { listing.nothing_failed() }
   claim if succeeds {
     every period in periods { has_all_listed(result, period) }

@@ -13,6 +13,7 @@ pub fn from_env() -> Gateway {
 // Returns each message that was accepted in one of the periods, or had a part submitted in one, as
 // often as it was listed.
 pub fn Gateway.messages(self, periods: [Period]) -> List<Message> {
+  proved require every period in periods { period.is_writable() }
   claim if succeeds { listing.nothing_failed() }
   claim if succeeds {
     every period in periods { was_read(period) }

@@ -16,10 +16,23 @@ pub data Unreadable { source: Text, reason: error.Error }
 // more than is known to be needed nearly always saves a second round.
 const slack: Duration = 1h
 
+// RFC 3339 can write the times of the widest request that's made for the span.
+fn can_ask_for(span: Period, tolerance: Tolerance) -> Bool {
+  span.is_writable() and span.widened(tolerance * 2).is_writable()
+}
+
+// `gather` can only be called for such a period.
+pub fn can_gather(period: Period, tolerance: Tolerance) -> Bool {
+  can_ask_for(period.widened(slack), tolerance)
+}
+
 // What to ask a server for: the spans and all that's within `margin` of them, with no time twice.
 // The period's own stretch comes first, so that its messages keep the gateway's order.
 fn around(spans: [Period], margin: Duration, period: Period) -> List<Period> {
   claim surrounds(result, spans, margin)
+  claim if every span in spans { span.widened(margin).is_writable() } {
+    every asked in result { asked.is_writable() }
+  }
 
   merged(spans.map(span => span.widened(margin))).sorted_by(span => not span.has(period.start))
 }
@@ -36,6 +49,8 @@ fn read_spans(
   spans: [Period],
   tolerance: Tolerance,
 ) -> Records {
+  proved require every span in spans { can_ask_for(span, tolerance) }
+
   // The receipts are read first. Otherwise one could arrive for a part that we haven't heard of,
   // and be taken for that of an earlier part with the same identifier.
   claim before Gateway.messages(_, _) { Carrier.receipts returned _ }
@@ -81,6 +96,7 @@ pub spec fn reaches(
 // Returns the period's messages, each receipt that could be about one of their parts, and each
 // other message that such a receipt could be about.
 pub fn gather(gateway: Gateway, carrier: Carrier, period: Period, tolerance: Tolerance) -> Records {
+  proved require can_gather(period, tolerance)
   claim if succeeds { listing.nothing_failed() }
 
   // The receipts come from the last round, so they were read before its messages.
@@ -126,6 +142,7 @@ pub fn gather(gateway: Gateway, carrier: Carrier, period: Period, tolerance: Tol
   var spans: List<Period> = [period.widened(slack)], versions = Versions.new()
   loop {
     invariant covers(spans, period.start, period.end)
+    invariant every span in spans { can_ask_for(span, tolerance) }
     invariant every message: Message { versions.has(message) == was_listed(message) }
 
     Records { messages, receipts } = read_spans(gateway, carrier, period, spans, tolerance)
@@ -133,26 +150,45 @@ pub fn gather(gateway: Gateway, carrier: Carrier, period: Period, tolerance: Tol
       fail Unreadable { source: "the gateway's messages", reason }
     }
 
-    missed = times_outside(spans, period, versions.fullest)
+    missed = missed_spans(spans, period, versions.fullest, tolerance)
     if missed.is_empty() { return Records { messages: versions.fullest, receipts } }
-    spans = merged(spans + missed.map(time => Period { start: time - slack, end: time + slack }))
+    spans = merged(spans + missed)
   }
 }
 
-// Returns when the parts of the period's messages were submitted, where that's in none of the
-// spans.
-fn times_outside(spans: [Period], period: Period, messages: [Message]) -> List<Moment> {
-  claim if result.is_empty() and covers(spans, period.start, period.end) {
+// Returns a span around each part of the period's messages that was submitted in none of the spans.
+fn missed_spans(
+  spans: [Period],
+  period: Period,
+  messages: [Message],
+  tolerance: Tolerance,
+) -> List<Period> {
+  claim if succeeds and result.is_empty() and covers(spans, period.start, period.end) {
     reaches(spans, 0s, period, messages)
   }
 
-  var times = List<Moment>()
+  claim if succeeds {
+    every span in result { can_ask_for(span, tolerance) }
+  }
+
+  var missed = List<Period>()
   for message in messages {
     if not period.has(message.accepted_at) { continue }
     for sent in message.parts {
-      if not spans.any(span => span.has(sent.submitted_at)) { times.push(sent.submitted_at) }
+      if spans.any(span => span.has(sent.submitted_at)) { continue }
+      span = Period { start: sent.submitted_at - slack, end: sent.submitted_at + slack }
+      if not can_ask_for(span, tolerance) {
+        fail Unreadable {
+          source: "the receipts for a part",
+          reason: error.other(
+            "message {message.id} has one dated {sent.submitted_at}, and RFC 3339 can't write the times around that"
+          ),
+        }
+      }
+
+      missed.push(span)
     }
   }
 
-  times
+  missed
 }

@@ -82,6 +82,10 @@ fn run(options: Options) {
   }
 
   days = period.kenyan_days(options.day, options.through else options.day)
+  if not gathering.can_gather(days, options.tolerance) {
+    fail Failure.bad_setup("the days and --tolerance reach times that RFC 3339 can't write")
+  }
+
   records = gathering.gather(our_server, their_server, days, options.tolerance) catch e {
     fail Failure.server_failed("can't read {e.source}: {e.reason.operator_message()}")
   }

@@ -716,6 +716,22 @@ test "a part at the very end of 9999, or the start of year 0, stops the run and 
   })
 }
 
+test "a part is settled if the times around it can just be written" {
+  // The gateway is asked for an hour and twice the tolerance on each side of it.
+  (last_good, outward) = each(("9999-12-31T22:55:59.999999Z", 1us), ("0000-01-01T01:04:00Z", -1us))
+  var far = m1()
+  far.parts[0].submitted_at = at_time(last_good)
+  Peers.messages = [far]
+  Peers.receipts = [receipt("a1", at_time(last_good) - midnight())]
+  with_servers(() => {
+    expect run_day("--messages").stdout.contains("m1       whole")
+
+    far.parts[0].submitted_at += outward
+    Peers.messages = [far]
+    expect_stop(run_day(), ["m1"])
+  })
+}
+
 test "such a part does no harm if its message is another day's" {
   var far = sent("far", "hi", -1m, ["1"])
   far.parts[0].submitted_at = at_time("9999-12-31T23:59:59Z")

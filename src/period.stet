@@ -41,6 +41,10 @@ pub spec fn covers(periods: [Period], start: Moment, end: Moment) -> Bool {
 pub fn merged(periods: [Period]) -> List<Period> {
   claim every period in periods { covers(result, period.start, period.end) }
   claim every i in 1..result.size { result[i - 1].end < result[i].start }
+  claim every joined in result {
+    any period in periods { period.start == joined.start }
+      and any period in periods { period.end == joined.end }
+  }
 
   sorted = periods.sorted_by(period => period.start)
   var joined = List<Period>()
