@@ -1,18 +1,7 @@
 # Notes
 
 ## Open questions about the spec
-- **What do the two servers send?** The spec gives no API, so README.md defines one for each.
-- **Which time ties a receipt to a part?** We take it that a receipt says when its part was
-  submitted, as SMPP's do. The time of delivery can't tell two uses of an identifier apart, since a
-  phone may be off for days.
-- **Is a message partial if none of it arrived?** We count it in a fourth column, "failed".
-- **What if the carrier says that one part was both delivered and failed?** If both receipts go to
-  one try, we believe neither. A failure that could be about another try doesn't undo a delivery.
-- **What is wording compared with?** With a text of as many characters that all take one unit.
-- **Does the gateway change a text before it sends it?** We take it that it doesn't. If it turns ’
-  into ' and so sends fewer parts than the tables call for, the message stays unresolved for good.
-- **Should only the fewest characters be blamed?** We blame all that add units. A text with twenty `|`
-  and one `€` lists both at its full cost, even where replacing the `|` alone would save the part.
+None.
 
 ## Rules that must always hold
 1. A message counts as delivered only when every part does.
@@ -33,10 +22,15 @@
   whichever are more. A part that was never submitted is unresolved, not failed.
 - A part that was submitted again is delivered if any try was, and failed only if every try failed.
   Tries that no receipt can tell apart never count as failed, since one failure may be listed twice.
+- If one try has both a delivery receipt and a failure, neither is believed. A failure that could be
+  about another try doesn't undo a delivery.
+- A message's `text` is what was sent. If it was sent in fewer parts than the tables call for, it's
+  never whole.
 - A failed message is billed like any other. Billing too few parts offsets no overcharge.
 - An empty text takes one part.
 - A character is blamed only if its message was billed more for its wording. In a Unicode text,
-  extension characters are blamed only if they'd still cost a part with the others replaced.
+  extension characters are blamed only if they'd still cost a part with the others replaced. Then all
+  of them are, even if replacing one would save the part.
 - The report never shows a message's text, apart from its costly characters.
 - Every two listings of a message are compared, even if a third is fuller than both, or the gateway was
   asked about the same time again. An entry that's in `parts` twice is two entries. The same entries in
@@ -49,6 +43,7 @@
 - The servers are asked about an hour and up to twice the tolerance on each side of the chosen days,
   and of a distant part. If that leaves the years 0 to 9999, nothing more is asked. For a part, the run
   stops and names its message. For the days, it's a bad option, and the run ends with 2.
+- A list has no limit on its pages, so one that keeps giving items and new cursors is read for ever.
 - A call is tried up to four times, for 30 s each. It gets fewer if the server asks for a wait of
   minutes, or has been failing most calls for a while. A page that's cut off and gave no length isn't
   asked for again.
