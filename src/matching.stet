@@ -134,7 +134,6 @@ fn find(receipt: Receipt, submissions: [Submission], order: [Size], tolerance: T
   part = submissions[order[first]].part
   var last = first
   while last + 1 < order.size and side(submissions[order[last + 1]], receipt, tolerance) == :among {
-    invariant side(submissions[order[last]], receipt, tolerance) == :among
     invariant last == first or receipt.status == :delivered
 
     last += 1

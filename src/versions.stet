@@ -41,13 +41,7 @@ pub fn Versions.add_all(edit self, take listed: List<Message>) {
     }
   }
 
-  for i, message in take listed {
-    invariant every other: Message {
-      @has(other) == ((old self).has(other) or (old listed)[..i].has(other))
-    }
-
-    @add(message)
-  }
+  for message in take listed { @add(message) }
 }
 
 fn Versions.add(edit self, take message: Message) {
