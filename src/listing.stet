@@ -22,6 +22,11 @@ pub spec fn nothing_failed() -> Bool { read_all never failed and read_page never
 
 // This asks as `get_json` does, but keeps the response, in which a bad record can then be found.
 fn read_page<T: Json + Owned>(api: web.Client, url: Url) -> Page<T> {
+  claim if succeeds { web.Client.request never failed }
+  claim if succeeds {
+    any web.Response.parse_json<Page<T>>(_) returned page { identical(page, result) }
+  }
+
   response = api.request(url, web.Request {
     headers: [("accept", "application/json")],
     decompress: true,

@@ -35,6 +35,14 @@ pub spec fn Versions.has(self, message: Message) -> Bool {
 }
 
 pub fn Versions.add_all(edit self, take listed: List<Message>) {
+  claim if fails {
+    any message in old listed {
+      any other: Message {
+        ((old self).has(other) or (old listed).has(other)) and contradict(other, message)
+      }
+    }
+  }
+
   claim if succeeds {
     every message: Message {
       @has(message) == ((old self).has(message) or (old listed).has(message))
