@@ -178,12 +178,8 @@ fn missed_spans(
       if spans.any(span => span.has(sent.submitted_at)) { continue }
       span = Period { start: sent.submitted_at - slack, end: sent.submitted_at + slack }
       if not can_ask_for(span, tolerance) {
-        fail Unreadable {
-          source: "the receipts for a part",
-          reason: error.other(
-            "message {message.id} has one dated {sent.submitted_at}, and RFC 3339 can't write the times around that"
-          ),
-        }
+        reason = error.other("RFC 3339 can't write the times around {sent.submitted_at}")
+        fail Unreadable { source: "the receipts for message {message.id}", reason }
       }
 
       missed.push(span)

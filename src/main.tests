@@ -706,13 +706,13 @@ test "wherever the parts lie, they're settled, and only the hours around them ar
 fn at_time(text: Str) -> Moment { time.parse(text) else panic("that's a time") }
 
 test "a part at the very end of 9999, or the start of year 0, stops the run and is named" {
-  var far = m1()
+  var far = Message { ..m1(), id: each("m1", "m1\u{1b}[2J\n") }
   far.parts[0].submitted_at = at_time(each("9999-12-31T23:59:59Z", "0000-01-01T00:00:00Z"))
   Peers.messages = [m2(), far]
   with_servers(() => {
     run = run_day()
     expect_stop(run, ["m1"])
-    expect not run.stderr.contains("m2")
+    expect not run.stderr.contains("m2") and not run.stderr.contains("\u{1b}")
   })
 }
 
