@@ -136,5 +136,6 @@ Checked at run time: the options, the tables file and each record, as they're re
 overflowed would stop the run, and not give a wrong total. Nothing checks that a server lists all that
 it was asked for.
 
-Everything is held in memory. A day of a million messages and five million receipts took 15 s of
-processor time and 1.1 GB.
+Everything is held in memory. A day of a million messages and five million receipts took under 30 s of
+processor time and 1.4 GB. If one of its messages has a distant part, the day is read twice, and that
+takes about a third more memory.
