@@ -119,8 +119,8 @@ Proved of a run:
 - No request is made for a time outside RFC 3339's years, 0 to 9999.
 - Each message that the gateway listed is kept once, as its fullest listing. No report is printed if
   any two listings contradict each other, and a listing is refused only if it contradicts another.
-- Every receipt that the carrier listed is kept, with its own identifier, time and meaning. One
-  with a word that we don't know is interim, so it settles nothing and undoes nothing.
+- Every receipt that the carrier listed, when it was last asked, is kept with its own identifier, time
+  and meaning. One with a word that we don't know is interim, so it settles nothing and undoes nothing.
 - A report is printed only after every list was read to a page whose `next` is null, with no page
   that failed. It's written from the audit of those lists, with the chosen days and tolerance.
 
