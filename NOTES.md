@@ -14,6 +14,10 @@ None.
 8. A word that we don't know never makes a part delivered or failed, and never changes what a final
    receipt settled.
 9. A message is billed once, and no report rests on two listings that contradict each other.
+10. Every saving is real: with exactly the named characters replaced, the text needs exactly the
+    stated parts, which are fewer than both its needed and its billed parts.
+11. No shilling is promised twice. A customer's rows add up to their messages' savings, and a message's
+    saving and overcharge together never exceed its bill.
 
 ## Other rules that a user would notice
 - A message belongs to the day on which the gateway accepted it, however late its parts went out. An
@@ -31,7 +35,13 @@ None.
 - A character is blamed only if its message was billed more for its wording. In a Unicode text,
   extension characters are blamed only if they'd still cost a part with the others replaced. Then all
   of them are, even if replacing one would save the part.
-- The report never shows a message's text, apart from its costly characters.
+- The report never shows a message's text, as sent or reworded, apart from its costly characters and
+  those that it says to replace.
+- An entry of the replacements file is bad if it has any member besides `from` and `to`, or has one
+  twice. The error is about the first bad entry, and gives its number, counting from 1.
+- Advice names every character that its wording replaces, even one that could stay at no cost.
+- A message can be in both tables of advice. If its Wording exceeds its saving, but the file lists
+  every character that it's blamed for, what's left is in neither.
 - Every two listings of a message are compared, even if a third is fuller than both, or the gateway was
   asked about the same time again. An entry that's in `parts` twice is two entries. The same entries in
   another order, with none added, are a difference, and stop the run.
