@@ -1,10 +1,11 @@
-// whole-text DAY [--through DAY] --tables FILE
+// whole-text DAY [--through DAY] --tables FILE [--replacements FILE]
 //
 // Reports which of a day's text messages arrived whole, and what their wording added to the bill.
 // GATEWAY_URL and CARRIER_URL say where the two servers are, and GATEWAY_TOKEN and CARRIER_TOKEN
 // are their tokens.
 import cli
 import io
+import json
 import settings
 import system
 import time
@@ -16,6 +17,7 @@ import ./json_report
 import ./listing
 import ./matching { Tolerance }
 import ./period
+import ./replacements { BadEntry, Replacements }
 import ./summary
 import ./text_report
 import ./wording { Tables, TablesFile }
@@ -25,6 +27,7 @@ data Options {
   day: time.Date,             // the day to report on, in Kenyan time, such as 2027-01-08
   through: time.Date?,        // go on to the end of this day
   tables: cli.File,           // the character tables
+  replacements: cli.File?,    // advise on rewording, with the replacements in this file
   tolerance: Tolerance = 2m,  // how far the servers' times for one submission may differ
   messages: Bool,             // list every message too
   json: Bool,                 // print everything as JSON
@@ -39,6 +42,24 @@ fn read_tables(file: Path) -> Tables {
   listed = settings.json_file<TablesFile>(file) catch e { fail Failure.bad_setup("{e}") }
   Tables.new(listed) catch e {
     fail Failure.bad_setup("{text_report.describe(e.character)} is in both of the character tables")
+  }
+}
+
+fn read_replacements(file: Path, tables: Tables) -> Replacements {
+  contents = io.read(file) catch e { fail Failure.bad_setup("{e}") }
+  replacements.parse(contents, tables) catch e {
+    fail Failure.bad_setup(match e {
+      json.Error(reason) => "the replacements aren't a JSON list: {reason}"
+      BadEntry(bad) => {
+        named: Text = if bad.character is some(from) {
+          " ({text_report.describe(from)})"
+        } else {
+          ""
+        }
+
+        "replacement {bad.number}{named}: {bad.problem.message}"
+      }
+    })
   }
 }
 
@@ -77,6 +98,7 @@ fn run(options: Options) {
   claim every audit.audit(_, _, _, _, _) returned report { summary.blames_once(report.findings) }
 
   tables = read_tables(options.tables.path())
+  if options.replacements is some(file) { _ = read_replacements(file.path(), tables) }
   (our_server, their_server) = (gateway.from_env(), carrier.from_env()) catch e {
     fail Failure.bad_setup("{e}")
   }

@@ -752,3 +752,50 @@ test "days and a tolerance that reach such a time are refused before any call" {
     ).exit_code == 0
   })
 }
+
+// ## The replacements file
+
+const small_tables = `
+  {"basic": "abEUR'. ", "extension": "€[",
+   "gsm": {"single": 160, "per_part": 153}, "unicode": {"single": 70, "per_part": 67}}
+  `
+
+test "a bad replacement is named by its code, before the servers' settings are looked at" {
+  (file, error) = each(
+    (
+      `[{"from": "’", "to": "'"}, {"from": "a", "to": "b"}]`,
+      `replacement 2 (U+0061 a): "from" is a basic character`,
+    ),
+    (
+      `[{"from": "’", "to": "'"}, {"from": "…", "to": "..."}, {"from": "’", "to": "'"}]`,
+      `replacement 3 (U+2019 ’): "from" is listed twice`,
+    ),
+    (
+      `[{"from": "€", "to": "EUR"}, {"from": "£", "to": "€"}]`,
+      `replacement 2 (U+00A3 £): "to" has a character that isn't basic`,
+    ),
+    (
+      `[{"from": "’", "to": "aaaaaaaaaaaaaaaaaaaa"}, {"from": "…", "to": "....................."}]`,
+      `replacement 2 (U+2026 …): "to" has more than 20 characters`,
+    ),
+    (`[{"from": "’’", "to": ""}]`, `replacement 1: "from" must be one character`),
+  )
+  with_servers(without: "GATEWAY_URL", () => {
+    write_file("tables.json", small_tables)
+    write_file("replacements.json", file)
+    expect run_command("2027-01-08 --tables tables.json --replacements replacements.json")
+      == CommandResult { exit_code: 2, stderr: "whole-text: {error}\n" }
+  })
+}
+
+test "a replacements file that's missing or isn't a list is refused, but after the tables" {
+  with_servers(() => {
+    write_file("object.json", "\{}")
+    option = "--replacements {each("missing.json", "object.json")}"
+    expect run_day(option) is CommandResult { exit_code: 2, stdout: "", .. }
+    expect Peers.calls == 0
+
+    write_file("gsm.json", gsm_json.replace("€", "a"))
+    expect run_day(option).stderr.contains("both of the character tables")
+  })
+}

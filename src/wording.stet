@@ -45,6 +45,10 @@ pub fn Tables.new(file: TablesFile) -> Tables {
   Tables { widths, gsm: file.gsm, unicode: file.unicode }
 }
 
+pub fn Tables.has(self, character: Char) -> Bool { @widths.has(character) }
+
+pub fn Tables.is_basic(self, character: Char) -> Bool { @widths.get(character) == 1 }
+
 pub type Encoding = gsm | unicode
 pub Encoding is Json
 
