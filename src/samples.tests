@@ -6,11 +6,20 @@ import ./delivery { Status }
 import ./matching { Receipt }
 import ./message { Message, PartNumber, SentPart }
 import ./period { Period }
+import ./replacements { Replacements }
 import ./wording { Tables, TablesFile }
 
 pub const gsm_json: [u8] = embed "../tables/gsm.json"
 
 pub fn gsm_tables() -> Tables { Tables.new(json.decode<TablesFile>(gsm_json)) }
+
+pub const replacements_json = `
+  [{"from": "’", "to": "'"}, {"from": "“", "to": "\""}, {"from": "”", "to": "\""},
+   {"from": "…", "to": "..."}, {"from": "€", "to": "EUR"}, {"from": "[", "to": "("},
+   {"from": "]", "to": ")"}, {"from": "\u200b", "to": ""}]
+  `
+
+pub fn sample_replacements() -> Replacements { replacements.parse(replacements_json, gsm_tables()) }
 
 // The start of 2027-01-08 in Kenya. The times below count from here.
 pub fn midnight() -> Moment {
