@@ -4,6 +4,8 @@ import ./delivery { Attempt, Outcome, State, Status }
 import ./matching { Match, PartId, Receipt, Submission, Tolerance }
 import ./message { Message, SentPart }
 import ./period { Period }
+import ./replacements { Replacements }
+import ./rewording { Rewording }
 import ./wording { Encoding, Tables }
 
 part proofs/audit
@@ -21,6 +23,7 @@ pub data Finding {
   charges: Charges,
   costly_characters: List<Char>,
   attempts: List<Attempt>,
+  rewording: Rewording?? = none,  // none if no advice was asked for, and some(none) if there's none
 }
 
 // A status word that wasn't understood, and how many receipts had it.
@@ -66,7 +69,12 @@ spec fn describes(finding: Finding, message: Message, tables: Tables) -> Bool {
 }
 
 // `states` has the state of each of `message.parts`.
-fn judge(message: Message, states: [State], tables: Tables) -> Finding {
+fn judge(
+  message: Message,
+  states: [State],
+  tables: Tables,
+  replacements: Replacements?,
+) -> Finding {
   require states.size == message.parts.size
   claim describes(result, message, tables)
   claim result.attempts.map(attempt => attempt.state) == states
@@ -100,6 +108,7 @@ fn judge(message: Message, states: [State], tables: Tables) -> Finding {
     charges,
     costly_characters: if charges.wording_cost > 0 { measure.costly_characters } else { [] },
     attempts,
+    rewording: replacements.map(listed => rewording.advise(message, measure.parts, listed, tables)),
   }
 }
 
@@ -383,6 +392,7 @@ pub fn audit(
   receipts: [Receipt],
   tables: Tables,
   tolerance: Tolerance,
+  replacements: Replacements?,
 ) -> Audit {
   // Each of the period's messages has one finding, in order, which is settled by its own receipts.
   claim result.findings.size == accepted_in(period, messages, messages.size).size
@@ -442,7 +452,7 @@ pub fn audit(
 
     first += message.parts.size
     if period.has(message.accepted_at) {
-      finding = judge(message, states, tables)
+      finding = judge(message, states, tables, replacements)
       prove is_finding(finding, m, messages, receipts, tables, tolerance)
       report.findings.push(finding)
     }

@@ -70,7 +70,7 @@ claim never uses Stdout except [io.write_stdout, cli.read, cli.report]
 fn run(options: Options) {
   // What's printed is the audit of all that was read, for the days and the tolerance that were
   // chosen.
-  claim before audit.audit(days, messages, receipts, tables, tolerance) {
+  claim before audit.audit(days, messages, receipts, tables, tolerance, _) {
     days == period.kenyan_days(options.day, options.through else options.day)
       and tolerance == options.tolerance
       and any read_tables(_) returned supplied { identical(supplied, tables) }
@@ -83,7 +83,7 @@ fn run(options: Options) {
   }
 
   claim before io.write_stdout(output) {
-    any audit.audit(_, _, _, _, _) returned report {
+    any audit.audit(_, _, _, _, _, _) returned report {
       if options.json {
         any json_report.write(written) returned text { written == report and text.bytes == output }
       } else {
@@ -95,10 +95,10 @@ fn run(options: Options) {
   }
 
   // The sums for each costly character rely on this.
-  claim every audit.audit(_, _, _, _, _) returned report { summary.blames_once(report.findings) }
+  claim every audit.audit(_, _, _, _, _, _) returned report { summary.blames_once(report.findings) }
 
   tables = read_tables(options.tables.path())
-  if options.replacements is some(file) { _ = read_replacements(file.path(), tables) }
+  listed = options.replacements.map(file => read_replacements(file.path(), tables))
   (our_server, their_server) = (gateway.from_env(), carrier.from_env()) catch e {
     fail Failure.bad_setup("{e}")
   }
@@ -112,7 +112,7 @@ fn run(options: Options) {
     fail Failure.server_failed("can't read {e.source}: {e.reason.operator_message()}")
   }
 
-  report = audit.audit(days, records.messages, records.receipts, tables, options.tolerance)
+  report = audit.audit(days, records.messages, records.receipts, tables, options.tolerance, listed)
   output = if options.json {
     json_report.write(report)
   } else {

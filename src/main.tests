@@ -9,7 +9,8 @@ import ./matching { Receipt }
 import ./message { Message, SentPart }
 import ./period { Period }
 import ./samples {
-  audit_day, gsm_json, midnight, receipt, sample_messages, sample_receipts, sent, strange_receipt,
+  audit_day, gsm_json, midnight, receipt, replacements_json, sample_messages, sample_receipts, sent,
+  strange_receipt,
 }
 
 with scenarios
@@ -797,5 +798,103 @@ test "a replacements file that's missing or isn't a list is refused, but after t
 
     write_file("gsm.json", gsm_json.replace("€", "a"))
     expect run_day(option).stderr.contains("both of the character tables")
+  })
+}
+
+// ## Advice on rewording
+
+// A message of duka's, which was cut into and billed for the parts that it needs.
+fn worded(id: Str, text: Str) -> Message {
+  parts = samples.gsm_tables().measure(text).parts
+  sent(id, text, 10h, List.filled_by(parts, i => "{id}-{i}").map(name => name[..]))
+}
+
+fn letters(count: Size) -> Text { "a".repeat(count) }
+
+fn advised(options: Str = "", file: Str = replacements_json) -> Text {
+  write_file("replacements.json", file)
+  run = run_day("--replacements replacements.json {options}")
+  expect run is CommandResult { exit_code: 0, stderr: "", .. }
+  run.stdout
+}
+
+// The JSON of one member of each item in one of the report's lists.
+fn advised_members(list: Str, name: Str) -> List<Text> {
+  document = json.parse(advised("--json"))
+  document.at(list).items().map(item => (item.get(name) else panic("each has it")).json())
+}
+
+test "each message gets the advice that saves most, whatever its outcome" {
+  Peers.messages = [
+    worded("m1", letters(100) + "’"),
+    worded("m2", letters(150) + "’"),
+    worded("m3", letters(100) + "“”’"),
+    worded("m4", letters(100) + "’🎉"),
+    worded("m5", letters(10) + "’"),
+    Message { ..worded("m6", letters(100) + "’"), customer: "shule" },
+  ]
+  Peers.receipts =
+    Peers.messages[1].parts.map(each_part => receipt(each_part.carrier_id, 10h, :failed))
+  with_servers(() => {
+    expect advised_members("messages", "outcome")[1] == `"failed"`
+    expect advised_members("messages", "rewording") == [
+      `{"characters":["’"],"parts":1,"saving":0.8000}`,
+      `{"characters":["’"],"parts":1,"saving":1.6000}`,
+      `{"characters":["’","“","”"],"parts":1,"saving":0.8000}`,
+      "null",
+      "null",
+      `{"characters":["’"],"parts":1,"saving":0.8000}`,
+    ]
+  })
+}
+
+test "a reworded text is counted as any other, though it's longer or has extension characters" {
+  Peers.messages = [
+    worded("m1", letters(100) + "’["),
+    worded("m2", letters(158) + "’["),
+    worded("m3", letters(159) + "€"),
+    worded("m4", letters(159) + "…"),
+    worded("m5", letters(67) + "…🎉"),
+    worded("m6", letters(152) + "\{" + letters(151) + "’"),
+  ]
+  with_servers(() => {
+    expect advised_members("messages", "needed_parts") == ["2", "3", "2", "3", "1", "5"]
+    expect advised_members("messages", "rewording") == [
+      `{"characters":["’"],"parts":1,"saving":0.8000}`,
+      `{"characters":["[","’"],"parts":1,"saving":1.6000}`,
+      "null",
+      `{"characters":["…"],"parts":2,"saving":0.8000}`,
+      "null",
+      `{"characters":["’"],"parts":3,"saving":1.6000}`,
+    ]
+  })
+}
+
+test "a saving is of parts that were billed and needed, on the chosen days" {
+  text = letters(150) + "’"
+  Peers.messages = [
+    Message { ..worded("m1", text), billed_parts: 5 },
+    Message { ..worded("m2", text), billed_parts: 2 },
+    Message { ..worded("m3", text), billed_parts: 1 },
+    Message { ..worded("m4", text), price_per_part: 0 },
+    sent("m5", text, 24h + 10m, ["1", "2", "3"]),
+  ]
+  with_servers(() => {
+    expect advised_members("messages", "charges")[0].contains(`"overcharge":1.6000`)
+    expect advised_members("messages", "rewording") == [
+      `{"characters":["’"],"parts":1,"saving":1.6000}`,
+      `{"characters":["’"],"parts":1,"saving":0.8000}`,
+      "null",
+      "null",
+    ]
+  })
+}
+
+test "deleting can save more than the wording cost, but never leaves nothing" {
+  Peers.messages = [worded("m1", letters(160) + "\u{200b}"), worded("m2", "\u{200b}".repeat(71))]
+  with_servers(() => {
+    expect advised_members("messages", "charges")[0].contains(`"wording_cost":0.8000`)
+    expect advised_members("messages", "rewording")
+      == ["\{\"characters\":[\"\u{200b}\"],\"parts\":1,\"saving\":1.6000}", "null"]
   })
 }

@@ -57,9 +57,9 @@ pub fn strange_receipt(carrier_id: Str, after: Duration, word: Str) -> Receipt {
   Receipt { ..receipt(carrier_id, after, :interim), unknown_word: word }
 }
 
-pub fn audit_day(messages: [Message], receipts: [Receipt]) -> Audit {
+pub fn audit_day(messages: [Message], receipts: [Receipt], listed: Replacements? = none) -> Audit {
   day = Period { start: midnight(), end: midnight() + 24h }
-  audit.audit(day, messages, receipts, gsm_tables(), tolerance: 2m)
+  audit.audit(day, messages, receipts, gsm_tables(), tolerance: 2m, replacements: listed)
 }
 
 // A day with each outcome, an overcharge, costly wording and a receipt that fits nothing.
