@@ -34,6 +34,7 @@ pub data Audit {
   unknown_receipts: List<Receipt> = [],    // these fit no part
   ambiguous_receipts: List<Receipt> = [],  // these fit several parts or tries
   unknown_statuses: List<UnknownStatus> = [],
+  replacements: Replacements? = none,  // what the advice is based on, if any was asked for
 }
 
 // The finding's parts and money come from this message's own text, price and bill.
@@ -435,7 +436,7 @@ pub fn audit(
   submissions = submissions_of(messages)
   matched = matching.attach(receipts, submissions, tolerance)
 
-  var report = Audit {}, first = 0
+  var report = Audit { replacements }, first = 0
   for m, message in messages {
     invariant first == offset(messages, m)
     invariant report.findings.sum(finding => finding.delivered_parts)

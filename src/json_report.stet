@@ -27,7 +27,7 @@ pub fn write(take report: Audit) -> Text {
 
   document = Document {
     totals: summary.totals(report.findings),
-    customers: summary.by_customer(report.findings),
+    customers: summary.by_customer(report.findings, report.replacements),
     messages: take report.findings,
     unknown_receipts: take report.unknown_receipts,
     ambiguous_receipts: take report.ambiguous_receipts,

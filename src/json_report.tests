@@ -1,4 +1,4 @@
-import ./samples { audit_day, receipt, sent, strange_receipt }
+import ./samples { audit_day, receipt, sample_replacements, sent, strange_receipt }
 
 test "the whole document" {
   report = audit_day(
@@ -25,4 +25,12 @@ test "the whole document" {
 test "an unused receipt with a strange word is written as any interim one is" {
   expect write(audit_day([], [strange_receipt("9", 4h, "BUFFRED")]))
     .contains(`{"carrier_id":"9","submitted_at":"2027-01-08T01:00:00.000Z","status":"interim"}`)
+}
+
+test "advice adds its three members, even if it's empty, and changes nothing else" {
+  messages = [sent("m1", "Habari", 1h, ["1"])]
+  expect write(audit_day(messages, [], sample_replacements()))
+    == write(audit_day(messages, []))
+      .replace(`"costly_characters":[]}`, `"costly_characters":[],"savings":[],"unreplaced":[]}`)
+      .replace(`"no_receipt"}]}`, `"no_receipt"}],"rewording":null}`)
 }

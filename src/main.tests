@@ -867,6 +867,15 @@ test "a reworded text is counted as any other, though it's longer or has extensi
       "null",
       `{"characters":["’"],"parts":3,"saving":1.6000}`,
     ]
+
+    saved = [
+      `{"characters":["’"],"messages":2,"amount":2.4000}`,
+      `{"characters":["[","’"],"messages":1,"amount":1.6000}`,
+      `{"characters":["…"],"messages":1,"amount":0.8000}`,
+    ]
+    expect advised_members("customers", "savings") == ["[{saved.join(",")}]"]
+    expect advised_members("customers", "unreplaced")
+      == [`[{"characters":["{"],"messages":1,"amount":0.8000}]`]
   })
 }
 
@@ -887,6 +896,10 @@ test "a saving is of parts that were billed and needed, on the chosen days" {
       "null",
       "null",
     ]
+
+    expect advised_members("customers", "savings")
+      == [`[{"characters":["’"],"messages":2,"amount":2.4000}]`]
+    expect advised_members("customers", "unreplaced") == ["[]"]
   })
 }
 

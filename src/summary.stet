@@ -3,6 +3,8 @@ import json { Json }
 import ./audit { Finding }
 import ./billing { Charges, Shillings }
 import ./delivery { Outcome }
+import ./replacements { Replacements }
+import ./savings { Tally }
 
 pub data Totals {
   messages: Size,
@@ -17,7 +19,14 @@ pub data Totals {
 // them may save nothing.
 pub data CostlyCharacter { character: Char, messages: Size, wording_cost: Shillings }
 
-pub data Customer { name: Text, totals: Totals, costly_characters: List<CostlyCharacter> }
+pub data Customer {
+  name: Text,
+  totals: Totals,
+  costly_characters: List<CostlyCharacter>,
+  savings: List<Tally>?,  // these two are none if no advice was asked for
+  unreplaced: List<Tally>?,
+}
+
 pub Customer is Json
 
 // Each column counts the messages with that outcome, and each amount is the sum of theirs.
@@ -139,7 +148,7 @@ pub spec fn has_each_customer(customers: [Customer], findings: [Finding]) -> Boo
     }
 }
 
-pub fn by_customer(findings: [Finding]) -> List<Customer> {
+pub fn by_customer(findings: [Finding], replacements: Replacements? = none) -> List<Customer> {
   claim has_each_customer(result, findings)
 
   // No message and no shilling is lost between the customers, or counted for two of them.
@@ -149,7 +158,13 @@ pub fn by_customer(findings: [Finding]) -> List<Customer> {
 
   groups = findings.group_by(finding => finding.customer)
   var customers = groups.map((name, own) => {
-    Customer { name, totals: totals(own), costly_characters: costly_characters(own) }
+    Customer {
+      name,
+      totals: totals(own),
+      costly_characters: costly_characters(own),
+      savings: replacements.map(_ => savings.saved(own)),
+      unreplaced: replacements.map(listed => savings.unreplaced(own, listed)),
+    }
   })
 
   prove every customer in customers { is_row(customer, findings) }
