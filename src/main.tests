@@ -845,6 +845,22 @@ test "each message gets the advice that saves most, whatever its outcome" {
       "null",
       `{"characters":["’"],"parts":1,"saving":0.8000}`,
     ]
+
+    expect advised().contains("""
+      What rewording would save
+      Customer  Replace together              Messages  Saving
+      duka      U+2019 ’                             2  2.4000
+      duka      U+2019 ’, U+201C “, U+201D ”         1  0.8000
+      shule     U+2019 ’                             1  0.8000
+      (all)                                          4  4.0000
+
+      Characters that have no replacement
+      Customer  Characters  Messages  Wording left
+      duka      U+1F389 🎉         1        0.8000
+      (all)                        1        0.8000
+
+      Receipts
+      """)
   })
 }
 
@@ -909,5 +925,17 @@ test "deleting can save more than the wording cost, but never leaves nothing" {
     expect advised_members("messages", "charges")[0].contains(`"wording_cost":0.8000`)
     expect advised_members("messages", "rewording")
       == ["\{\"characters\":[\"\u{200b}\"],\"parts\":1,\"saving\":1.6000}", "null"]
+    expect rows(advised()).contains(
+      "duka U+200B \u{200b} 1 1.6000\n(all) 1 1.6000\n\nCharacters that have no replacement: none\n"
+    )
+
+    expect rows(advised(file: "[]")).contains("""
+      What rewording would save: none
+
+      Characters that have no replacement
+      Customer Characters Messages Wording left
+      duka U+200B \u{200b} 2 1.6000
+      (all) 2 1.6000
+      """)
   })
 }

@@ -2,6 +2,7 @@
 // `unicode.format_table`, which makes it safe to show in a terminal.
 import unicode { Align }
 import ./audit { Audit, Finding, UnknownStatus }
+import ./savings { Tally }
 import ./summary { Customer, Totals }
 
 type Row = List<Text>
@@ -74,6 +75,30 @@ fn costly_characters(customers: [Customer]) -> Text {
   section("Characters that cost extra", ["Customer", "Character", "Messages", "Wording"], 2, rows)
 }
 
+fn tally_row(name: Str, tally: Tally) -> Row {
+  [name, tally.characters.map(describe).join(", "), "{tally.messages}", "{tally.amount}"]
+}
+
+// A table of advice, with the rows that `tallies_of` gives for each customer, and then their total.
+fn advice(
+  title: Str,
+  headings: Row,
+  customers: [Customer],
+  tallies_of: fn(Customer) -> List<Tally>?,
+) -> Text {
+  var rows = List<Row>(), all = Tally { characters: [], messages: 0, amount: 0 }
+  for customer in customers {
+    for tally in tallies_of(customer) else panic("advice was asked for") {
+      rows.push(tally_row(customer.name, tally))
+      all.messages += tally.messages
+      all.amount += tally.amount
+    }
+  }
+
+  if not rows.is_empty() { rows.push(tally_row("(all)", all)) }
+  section(title, headings, 2, rows)
+}
+
 fn messages(findings: [Finding]) -> Text {
   rows: List<Row> = findings.map(finding => [
     finding.customer,
@@ -100,12 +125,31 @@ fn unused_receipts(report: Audit) -> Text {
 }
 
 pub fn write(report: Audit, lists_messages: Bool) -> Text {
-  customers = summary.by_customer(report.findings)
+  customers = summary.by_customer(report.findings, report.replacements)
   var sections: List<Text> = [
     deliveries(customers, summary.totals(report.findings)),
     overcharges(report.findings),
     costly_characters(customers),
   ]
+  if report.replacements is not none {
+    sections.push(
+      advice(
+        "What rewording would save",
+        ["Customer", "Replace together", "Messages", "Saving"],
+        customers,
+        customer => customer.savings,
+      )
+    )
+    sections.push(
+      advice(
+        "Characters that have no replacement",
+        ["Customer", "Characters", "Messages", "Wording left"],
+        customers,
+        customer => customer.unreplaced,
+      )
+    )
+  }
+
   if lists_messages { sections.push(messages(report.findings)) }
   if not report.unknown_statuses.is_empty() {
     sections.push(unknown_statuses(report.unknown_statuses))

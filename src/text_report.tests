@@ -1,6 +1,8 @@
 import ./billing { Charges }
 import ./delivery { Outcome }
-import ./samples { audit_day, receipt, sample_messages, sample_receipts, sent, strange_receipt }
+import ./samples {
+  audit_day, receipt, sample_messages, sample_receipts, sample_replacements, sent, strange_receipt,
+}
 
 test "the whole report" {
   expect write(audit_day(sample_messages(), sample_receipts()), lists_messages: true) == """
@@ -85,10 +87,37 @@ test "a quiet day says so" {
   expect text.contains("\nOvercharges: none\n\nCharacters that cost extra: none\n\nReceipts")
 }
 
+test "advice adds two tables after the costly characters, and changes nothing else" {
+  tables = """
+    What rewording would save
+    Customer  Replace together  Messages  Saving
+    shule     U+2019 ’                 1  0.8000
+    (all)                              1  0.8000
+
+    Characters that have no replacement
+    Customer  Characters  Messages  Wording left
+    shule     U+1F600 😀         1        1.6000
+    (all)                        1        1.6000
+    """
+  report = audit_day(sample_messages(), sample_receipts(), sample_replacements())
+  plain = write(audit_day(sample_messages(), sample_receipts()), lists_messages: true)
+  expect write(report, lists_messages: true)
+    == plain.replace("\nMessages\n", "\n{tables}\n\nMessages\n")
+}
+
+test "a day with no messages has no advice, and says so" {
+  expect write(audit_day([], [], sample_replacements()), lists_messages: false).contains(
+    "\nWhat rewording would save: none\n\nCharacters that have no replacement: none\n\nReceipts"
+  )
+}
+
 test "nothing that a customer writes can control the terminal" {
   message = sent("m\u{1b}", "a".repeat(100) + "\u{1b}", 1h, ["1", "2", "3"], customer: "\u{1b}[2J")
   text = write(audit_day([message], []), lists_messages: true)
   expect text.contains("U+001B") and not text.contains("\u{1b}")
+
+  advised = write(audit_day([message], [], sample_replacements()), lists_messages: false)
+  expect advised.count("U+001B") == 2 and not advised.contains("\u{1b}")
 }
 
 test "nor can a status word, and it can't add a line" {
