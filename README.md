@@ -33,13 +33,14 @@ program by itself. Days are in Kenyan time.
 | Option | |
 |-|-|
 | `--tables FILE` | The character tables. tables/gsm.json has GSM's default alphabet and part sizes. |
+| `--replacements FILE` | Say what to reword, and what it would save. See below. |
 | `--through DAY` | Go on to the end of this day. |
 | `--tolerance TIME` | How far the servers' times for one submission may differ. It's `2m` by default. |
 | `--messages` | List every message too. |
 | `--json` | Print everything as JSON, with the state of each part and the unused receipts. |
 
-It exits with 0 after a report, 1 if a server can't be read, 2 for a bad option, setting or tables
-file, and 3 if the output was lost.
+It exits with 0 after a report, 1 if a server can't be read, 2 for a bad option, setting, tables
+file or replacements file, and 3 if the output was lost.
 
 ## Reading the report
 - A message is **whole** if every part was delivered, **failed** if every part failed, **partial**
@@ -55,6 +56,43 @@ file, and 3 if the output was lost.
   counted as often as it's listed, if it's dated in the chosen days or fits a part of their messages.
   The JSON always has `unknown_statuses`, a list of `{"status": WORD, "receipts": N}`. Both are in
   order of the word's code points.
+
+## What to reword
+A costly character's Wording isn't what replacing it would save, since its messages may have others
+too. To find that out, give a file of replacements. tables/gsm-replacements.json is a ready one for
+GSM. It straightens ‘ ’ “ ”, makes – and — a hyphen, … three dots and U+00A0 a space, deletes U+200B,
+and makes ĩ ũ Ĩ Ũ plain letters.
+
+    python3 demo/servers.py tmp/main 2027-01-08 --tables tables/gsm.json \
+      --replacements tables/gsm-replacements.json
+
+The report then has two more tables:
+
+    What rewording would save
+    Customer       Replace together  Messages  Saving
+    Baraka School  U+2019 ’                 1  1.6000
+    Baraka School  U+0169 ũ                 1  0.8000
+    (all)                                   2  2.4000
+
+    Characters that have no replacement: none
+
+The file is a JSON list, perhaps empty, of `{"from": "…", "to": "..."}`. Each `from` is one code point
+that isn't basic, and is listed once. Each `to` is up to 20 basic characters, and an empty one deletes.
+
+Three wordings of each message are compared, whatever its outcome: the text as it was sent, with every
+listed character that's in neither table replaced, and with every listed character replaced. **Only
+these three are tried, so some other might save more.** An empty rewording is left out. The advice is
+the one with the fewest parts, and the earliest on a tie.
+
+- **Saving** is the price of each part by which that falls below the lesser of the billed and the needed
+  parts. With no saving there's no advice. Deleting can save more than the Wording. A message counts in
+  one row, for exactly the characters that are replaced in it.
+- **Wording left** is a message's Wording less its saving, if that's above zero and the message is blamed
+  for characters that the file lacks. It counts in the row for exactly those.
+- A customer's largest amount comes first, and ties go by the lists of code points.
+- In the JSON, each customer gains those rows as `savings` and `unreplaced`, in the form
+  `{"characters": ["’"], "messages": 2, "amount": 2.4000}`. Each message gains `rewording`, which is null
+  or `{"characters": ["’"], "parts": 1, "saving": 0.8000}`. Neither report shows a reworded text.
 
 ## The servers
 Both take a bearer token and `?from=TIME&to=TIME`, in RFC 3339, where `to` is excluded. Both answer

@@ -70,3 +70,25 @@ test "a file that isn't one JSON list is refused" {
     ..,
   }
 }
+
+const ready_file: [u8] = embed "../tables/gsm-replacements.json"
+
+test "the ready file for GSM has these replacements, and no others" {
+  expected: List<(Char, Str)> = [
+    ('\u{2018}', "'"),
+    ('\u{2019}', "'"),
+    ('\u{201c}', `"`),
+    ('\u{201d}', `"`),
+    ('\u{2013}', "-"),
+    ('\u{2014}', "-"),
+    ('\u{2026}', "..."),
+    ('\u{a0}', " "),
+    ('\u{200b}', ""),
+    ('\u{129}', "i"),
+    ('\u{169}', "u"),
+    ('\u{128}', "I"),
+    ('\u{168}', "U"),
+  ]
+  expect parse(ready_file, gsm_tables()).by_character
+    == Map.of(expected, ((from, to)) => (from, to.char_list()))
+}
