@@ -9,6 +9,7 @@ import pathlib
 import random
 import subprocess
 import sys
+import tempfile
 
 project = pathlib.Path(__file__).resolve().parent.parent
 sys.dont_write_bytecode = True
@@ -18,6 +19,7 @@ from servers import run_with_servers
 message_count = int(sys.argv[1]) if len(sys.argv) > 1 else 30_000
 midnight = datetime.datetime.fromisoformat("2027-01-08T00:00:00+03:00")
 rng = random.Random(1)
+replacements = {"ũ": "a", "…": "aaa", "€": "a"}
 
 
 def count_parts(text):
@@ -38,6 +40,23 @@ def count_parts(text):
     return parts
 
 
+def advice(text, needed):
+    listed = sorted(set(text) & set(replacements))
+    choices = [[], [character for character in listed if character != "€"], listed]
+    counts = [count_parts(text.translate({ord(c): replacements[c] for c in characters}))
+              for characters in choices]
+    parts = min(counts)
+    if parts == needed:
+        return None
+    return {"characters": choices[counts.index(parts)], "parts": parts, "saving": 0.25 * (needed - parts)}
+
+
+def rows(shares):
+    ordered = sorted(shares.items(), key=lambda share: (-sum(share[1]), share[0]))
+    return [{"characters": list(characters), "messages": len(amounts), "amount": sum(amounts)}
+            for characters, amounts in ordered]
+
+
 def outcome(statuses):
     if statuses == {"DELIVRD"}:
         return "whole"
@@ -48,10 +67,13 @@ def outcome(statuses):
 
 messages, receipts = [], []
 expected = collections.defaultdict(collections.Counter)
+rewordings = []
+saved, unreplaced = (collections.defaultdict(lambda: collections.defaultdict(list)) for _ in range(2))
 for i in range(message_count):
-    # The first text is as long as a message can be.
-    text = "a" * 153 * 255 if i == 0 else "".join(
-        rng.choices("a" + rng.choice("a€ũ😀"), weights=[9, 1], k=rng.randrange(330)))
+    # The first two texts are as long as a message can be, in GSM and in Unicode.
+    text = ["a" * 153 * 255, "ũ…" * (67 * 255 // 2)][i] if i < 2 else "".join(
+        rng.choices(["a", rng.choice("a€ũ😀"), rng.choice("aaaa€…")], weights=[88, 10, 2],
+                    k=rng.randrange(330)))
     at = midnight + datetime.timedelta(days=i / message_count)
     needed, extra = count_parts(text), int(rng.random() < 0.01)
     parts, statuses = [], set()
@@ -70,15 +92,38 @@ for i in range(message_count):
         "id": f"m{i}", "customer": customer, "accepted_at": at.isoformat(), "text": text,
         "price_per_part": 0.25, "billed_parts": needed + extra, "part_count": needed, "parts": parts,
     })
+    wording_cost = 0.25 * (needed - count_parts("a" * len(text)))
     expected[customer].update({
         "messages": 1, outcome(statuses): 1, "billed": 0.25 * (needed + extra),
-        "overcharge": 0.25 * extra, "wording_cost": 0.25 * (needed - count_parts("a" * len(text))),
+        "overcharge": 0.25 * extra, "wording_cost": wording_cost,
     })
+
+    rewording = advice(text, needed)
+    rewordings.append(rewording)
+    if rewording:
+        saved[customer][tuple(rewording["characters"])].append(rewording["saving"])
+    left = wording_cost - (rewording["saving"] if rewording else 0)
+    if left > 0 and "😀" in text:
+        unreplaced[customer][("😀",)].append(left)
 rng.shuffle(receipts)
 
 command = [os.environ["PROGRAM"], "2027-01-08", "--tables", project / "tables/gsm.json", "--json"]
 run = run_with_servers(command, messages, receipts, stdout=subprocess.PIPE, check=True)
 report = json.loads(run.stdout)
+
+with tempfile.NamedTemporaryFile("w") as file:
+    json.dump([{"from": character, "to": to} for character, to in replacements.items()], file)
+    file.flush()
+    run = run_with_servers(command + ["--replacements", file.name], messages, receipts,
+                           stdout=subprocess.PIPE, check=True)
+advised = json.loads(run.stdout)
+
+# With its advice taken out, the second report is the first.
+assert [message.pop("rewording") for message in advised["messages"]] == rewordings
+for customer in advised["customers"]:
+    assert customer.pop("savings") == rows(saved[customer["name"]]), customer
+    assert customer.pop("unreplaced") == rows(unreplaced[customer["name"]]), customer
+assert advised == report
 
 assert report["unknown_receipts"] == report["ambiguous_receipts"] == []
 assert [customer["name"] for customer in report["customers"]] == sorted(expected)
