@@ -119,8 +119,8 @@ if that's a string, and the field that's wrong.
   and nor does any string but these eight, spelled exactly.
 
 ## What's proved, and what's tested
-The proofs start from the records as they were decoded and the tables as they were supplied. They end
-at the values that the two output formats are written from.
+The proofs start from the records as they were decoded, and the tables and replacements as they were
+read. They end at the values that the two output formats are written from.
 
 Proved of parts and money:
 - A text goes in GSM exactly when the tables list all its characters. There an extension character
@@ -132,6 +132,16 @@ Proved of parts and money:
   and replacing them saves every part that the wording added. They needn't be the fewest that would:
   if one extension character is blamed, all those in the text are. That they're spared when together
   they'd cost no part is only tested.
+
+Proved of the advice:
+- Every saving is real. With exactly the named characters replaced, the text isn't empty and needs
+  exactly the stated parts, which are fewer than both its needed and its billed parts.
+- A message's advice is the best of the three wordings, as defined above, with its characters in order
+  of code point. It has none only if none of them saves anything, or none was asked for.
+- A message's saving and overcharge together never exceed its bill.
+- Each message with advice counts in one of its customer's rows of savings, and those add up to the
+  savings of the customer's messages. The rows of wording left count and add up as defined above too.
+- A replacement is accepted exactly if it keeps the rules above, and is then kept as it was given.
 
 Proved of deliveries:
 - Each message that was read, and was accepted in the chosen days, is reported once, and no other is.
@@ -167,13 +177,14 @@ Only tested:
 - That the days between the chosen ones and a distant part aren't read.
 - Putting times and cursors in a request, joining the pages, the limit on empty pages, and retries.
 - The text report, down to which number goes in which column, the JSON's spelling, and the order of
-  the costly characters.
-- That tables/gsm.json is GSM's alphabet.
+  the costly characters and of the rows of advice. The "(all)" rows of advice are only tested too.
+- Taking the replacements file apart into its entries, and the errors for a bad one.
+- That tables/gsm.json is GSM's alphabet, and what tables/gsm-replacements.json lists.
 
-Checked at run time: the options, the tables file and each record, as they're read. Arithmetic that
+Checked at run time: the options, the two files and each record, as they're read. Arithmetic that
 overflowed would stop the run, and not give a wrong total. Nothing checks that a server lists all that
 it was asked for.
 
 Everything is held in memory. A day of a million messages and five million receipts took under 30 s of
 processor time and 1.4 GB. If one of its messages has a distant part, the day is read twice, and that
-takes about a third more memory.
+takes about a third more memory. Advice adds about a sixth to the time, and little memory.

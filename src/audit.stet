@@ -1,5 +1,5 @@
 // Puts the rules together: what became of each message of a period, and what it cost.
-import ./billing { Charges }
+import ./billing { Charges, Shillings }
 import ./delivery { Attempt, Outcome, State, Status }
 import ./matching { Match, PartId, Receipt, Submission, Tolerance }
 import ./message { Message, SentPart }
@@ -69,6 +69,26 @@ spec fn describes(finding: Finding, message: Message, tables: Tables) -> Bool {
     and delivery.is_outcome(finding.outcome, finding.attempts, finding.expected_parts)
 }
 
+// The finding has advice exactly if that was asked for, and it's the best for this message.
+spec fn is_advised(
+  finding: Finding,
+  message: Message,
+  tables: Tables,
+  replacements: Replacements?,
+) -> Bool {
+  opaque
+  match replacements {
+    none => finding.rewording is none
+    some(listed) => finding.rewording is some(advice)
+      and rewording.is_best(advice, message, finding.needed_parts, listed, tables)
+  }
+}
+
+// What the finding promises that rewording would save.
+pub spec fn promised(finding: Finding) -> Shillings {
+  if finding.rewording is some(some(advice)) { advice.saving } else { 0 }
+}
+
 // `states` has the state of each of `message.parts`.
 fn judge(
   message: Message,
@@ -78,6 +98,8 @@ fn judge(
 ) -> Finding {
   require states.size == message.parts.size
   claim describes(result, message, tables)
+  claim is_advised(result, message, tables, replacements)
+  claim promised(result) + result.charges.overcharge <= result.charges.billed
   claim result.attempts.map(attempt => attempt.state) == states
   claim result.delivered_parts <= states.count(state => state == :delivered)
 
@@ -401,6 +423,16 @@ pub fn audit(
     is_finding(result.findings[k], m, messages, receipts, tables, tolerance)
   }
 
+  claim identical(result.replacements, replacements)
+  claim every k, m in accepted_in(period, messages, messages.size) {
+    is_advised(result.findings[k], messages[m], tables, replacements)
+  }
+
+  // No shilling is promised twice, and none that wasn't paid.
+  claim every finding in result.findings {
+    promised(finding) + finding.charges.overcharge <= finding.charges.billed
+  }
+
   claim result.unknown_receipts == unknown(period, receipts, messages, tolerance)
   claim result.ambiguous_receipts == ambiguous(period, receipts, messages, tolerance)
   claim counts_each_word(result.unknown_statuses, period, messages, receipts, tolerance)
@@ -444,6 +476,10 @@ pub fn audit(
     invariant report.findings.size == accepted_in(period, messages, m).size
     invariant every k, at in accepted_in(period, messages, m) {
       is_finding(report.findings[k], at, messages, receipts, tables, tolerance)
+    }
+
+    invariant every k, at in accepted_in(period, messages, m) {
+      is_advised(report.findings[k], messages[at], tables, replacements)
     }
 
     states = matched.states[first..first + message.parts.size]

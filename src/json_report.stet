@@ -19,6 +19,9 @@ pub fn write(take report: Audit) -> Text {
   claim before json.encode<Document>(document) {
     summary.adds_up(document.totals, (old report).findings)
       and summary.has_each_customer(document.customers, (old report).findings)
+      and every customer in document.customers {
+        summary.has_advice(customer, (old report).findings, (old report).replacements)
+      }
       and document.messages == (old report).findings
       and document.unknown_receipts == (old report).unknown_receipts
       and document.ambiguous_receipts == (old report).ambiguous_receipts

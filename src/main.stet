@@ -70,10 +70,14 @@ claim never uses Stdout except [io.write_stdout, cli.read, cli.report]
 fn run(options: Options) {
   // What's printed is the audit of all that was read, for the days and the tolerance that were
   // chosen.
-  claim before audit.audit(days, messages, receipts, tables, tolerance, _) {
+  claim before audit.audit(days, messages, receipts, tables, tolerance, listed) {
     days == period.kenyan_days(options.day, options.through else options.day)
       and tolerance == options.tolerance
       and any read_tables(_) returned supplied { identical(supplied, tables) }
+      and (listed is none) == (options.replacements is none)
+      and if listed is some(used) {
+        any read_replacements(_, _) returned supplied { identical(supplied, used) }
+      }
       and any gathering.gather(_, _, asked, margin) returned records {
         asked == days
           and margin == tolerance

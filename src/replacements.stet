@@ -24,7 +24,28 @@ pub fn Replacements.get(self, character: Char) -> [Char]? { @by_character.get(ch
 
 pub fn Replacements.has(self, character: Char) -> Bool { @by_character.has(character) }
 
+// `from` is one character that isn't basic, and `to` is up to 20 that are.
+spec fn is_allowed(from: [Char], to: [Char], tables: Tables) -> Bool {
+  from.size == 1
+    and not tables.is_basic(from[0])
+    and to.size <= 20
+    and every character in to { tables.is_basic(character) }
+}
+
 fn Replacements.add(edit self, entry: Entry, tables: Tables) {
+  claim succeeds
+    == (is_allowed(entry.from.char_list(), entry.to.char_list(), tables)
+      and not (old self).has(entry.from.char_list()[0]))
+  claim if succeeds {
+    every c: Char {
+      if entry.from.char_list().has(c) {
+        @get(c) is some(to) and to == entry.to.char_list()
+      } else {
+        @get(c) == (old self).get(c)
+      }
+    }
+  }
+
   [from] = entry.from.char_list() else fail Problem.not_one_character
   if tables.is_basic(from) { fail Problem.from_is_basic }
   if @has(from) { fail Problem.listed_twice }

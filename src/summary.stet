@@ -148,8 +148,26 @@ pub spec fn has_each_customer(customers: [Customer], findings: [Finding]) -> Boo
     }
 }
 
+// The customer has rows of advice exactly if that was asked for, made of their own messages.
+pub spec fn has_advice(
+  customer: Customer,
+  findings: [Finding],
+  replacements: Replacements?,
+) -> Bool {
+  opaque
+  own = findings.filter(finding => finding.customer == customer.name)
+  match replacements {
+    none => customer.savings is none and customer.unreplaced is none
+    some(listed) => customer.savings is some(saved)
+      and savings.are_savings(saved, own)
+      and customer.unreplaced is some(left)
+      and savings.are_unreplaced(left, own, listed)
+  }
+}
+
 pub fn by_customer(findings: [Finding], replacements: Replacements? = none) -> List<Customer> {
   claim has_each_customer(result, findings)
+  claim every customer in result { has_advice(customer, findings, replacements) }
 
   // No message and no shilling is lost between the customers, or counted for two of them.
   claim result.sum(customer => customer.totals.messages) == findings.size
@@ -168,6 +186,7 @@ pub fn by_customer(findings: [Finding], replacements: Replacements? = none) -> L
   })
 
   prove every customer in customers { is_row(customer, findings) }
+  prove every customer in customers { has_advice(customer, findings, replacements) }
   proof sum_by_groups(findings, finding => finding.customer, groups, _ => 1)
   proof sum_by_groups(
     findings,

@@ -72,8 +72,11 @@ pub spec fn Tables.lists(self, text: Str) -> Bool {
 // The fewest parts that carry the text. In GSM an extension character takes two units, and in
 // Unicode one that's beyond U+FFFF does.
 pub spec fn Tables.needs(self, text: Str, parts: Int) -> Bool {
-  characters = text.chars.remaining()
-  if @lists(text) {
+  @characters_need(text.chars.remaining(), parts)
+}
+
+pub spec fn Tables.characters_need(self, characters: [Char], parts: Int) -> Bool {
+  if every character in characters { @widths.has(character) } {
     is_fewest(parts, characters.map(c => Width(if @widths.get(c) == 2 { 2 } else { 1 })), @gsm)
   } else {
     is_fewest(parts, characters.map(c => Width(if Int(c) >= 0x1_0000 { 2 } else { 1 })), @unicode)
