@@ -1,6 +1,5 @@
-// Adds up what rewording would save, and what it would leave. Characters save nothing unless
-// they're replaced together, so a message counts in one row of each table, for its whole set of
-// them.
+// Adds up what rewording would save, and what it would leave. One character may save nothing by
+// itself, so a message counts in at most one row of each table, for its whole set of characters.
 import json { Json }
 import ./audit { Finding }
 import ./billing { Shillings }
