@@ -18,6 +18,9 @@ None.
     stated parts, which are fewer than both its needed and its billed parts.
 11. No shilling is promised twice. A customer's rows add up to their messages' savings, and a message's
     saving and overcharge together never exceed its bill.
+12. A customer's report shows no name, message, character or amount of any other customer's.
+13. A customer's report says of each message just what the whole report says. Other customers' parts
+    are still rivals for a receipt, so that rule 3 holds.
 
 ## Other rules that a user would notice
 - A message belongs to the day on which the gateway accepted it, however late its parts went out. An
@@ -42,6 +45,10 @@ None.
 - Advice names every character that its wording replaces, even one that could stay at no cost.
 - A message can be in both tables of advice. If its Wording exceeds its saving, but the file lists
   every character that it's blamed for, what's left is in neither.
+- With `--customer`, another customer's bad record, contradiction or unwritable time still stops the
+  run. The error is for the operator, and may give that message's `id`.
+- A NAME that starts with a dash is joined to the option, as in `--customer=-x`, so that a forgotten
+  one is noticed. A NAME that isn't UTF-8 is nobody's. If the option is given twice, the last counts.
 - Every two listings of a message are compared, even if a third is fuller than both, or the gateway was
   asked about the same time again. An entry that's in `parts` twice is two entries. The same entries in
   another order, with none added, are a difference, and stop the run.
