@@ -29,11 +29,16 @@ pub data Finding {
 // A status word that wasn't understood, and how many receipts had it.
 pub data UnknownStatus { status: Text, receipts: Size }
 
-pub data Audit {
-  findings: List<Finding> = [],
+// What's between us and the carrier.
+pub data CarrierNotes {
   unknown_receipts: List<Receipt> = [],    // these fit no part
   ambiguous_receipts: List<Receipt> = [],  // these fit several parts or tries
   unknown_statuses: List<UnknownStatus> = [],
+}
+
+pub data Audit {
+  findings: List<Finding> = [],
+  carrier_notes: CarrierNotes? = none,
   replacements: Replacements? = none,  // what the advice is based on, if any was asked for
 }
 
@@ -433,9 +438,10 @@ pub fn audit(
     promised(finding) + finding.charges.overcharge <= finding.charges.billed
   }
 
-  claim result.unknown_receipts == unknown(period, receipts, messages, tolerance)
-  claim result.ambiguous_receipts == ambiguous(period, receipts, messages, tolerance)
-  claim counts_each_word(result.unknown_statuses, period, messages, receipts, tolerance)
+  claim result.carrier_notes is some(notes)
+    and notes.unknown_receipts == unknown(period, receipts, messages, tolerance)
+    and notes.ambiguous_receipts == ambiguous(period, receipts, messages, tolerance)
+    and counts_each_word(notes.unknown_statuses, period, messages, receipts, tolerance)
 
   // No receipt serves two parts, so no more parts are said to have arrived than the carrier
   // confirmed.
@@ -495,16 +501,18 @@ pub fn audit(
     }
   }
 
+  var notes = CarrierNotes {}
   for i, receipt in receipts {
     proof match_agrees(matched.matches[i], receipt, messages, submissions, tolerance)
     if not period.has(receipt.submitted_at) { continue }
     match matched.matches[i] {
       :only(_) => {}
-      :unknown => report.unknown_receipts.push(receipt)
-      :ambiguous => report.ambiguous_receipts.push(receipt)
+      :unknown => notes.unknown_receipts.push(receipt)
+      :ambiguous => notes.ambiguous_receipts.push(receipt)
     }
   }
 
-  report.unknown_statuses = unknown_statuses(period, messages, submissions, receipts, tolerance)
+  notes.unknown_statuses = unknown_statuses(period, messages, submissions, receipts, tolerance)
+  report.carrier_notes = notes
   report
 }

@@ -32,12 +32,12 @@ test "yesterday's message isn't reported, but today's can't take its receipt" {
   report =
     audit_day([sent("old", "hi", -1m, ["1"]), sent("new", "hi", 1m, ["1"])], [receipt("1", 0s)])
   expect report.findings.map(finding => "{finding.id} {finding.outcome}") == ["new unresolved"]
-  expect report.ambiguous_receipts == [receipt("1", 0s)]
+  expect report.carrier_notes?.ambiguous_receipts == [receipt("1", 0s)]
 }
 
 test "only the period's own stray receipts are reported" {
   report = audit_day([], [receipt("1", -1s), receipt("2", 0s), receipt("3", 24h)])
-  expect report == Audit { unknown_receipts: [receipt("2", 0s)] }
+  expect report == Audit { carrier_notes: CarrierNotes { unknown_receipts: [receipt("2", 0s)] } }
 }
 
 // A message of one part, which got the same identifier each time that it was submitted.
@@ -53,7 +53,7 @@ test "a part that's sent again under the same identifier doesn't lose its delive
 
   report = audit_day([message], [receipt("1", 1h), receipt("1", 1h, :failed)])
   expect report.findings[0] is Finding { outcome: :whole, delivered_parts: 1, .. }
-  expect report.ambiguous_receipts == [receipt("1", 1h, :failed)]
+  expect report.carrier_notes?.ambiguous_receipts == [receipt("1", 1h, :failed)]
 }
 
 test "one failure doesn't stand for two tries, and two don't hide a delivery" {
@@ -66,6 +66,10 @@ test "one failure doesn't stand for two tries, and two don't hide a delivery" {
     == :unresolved
 }
 
+fn strange_words(report: Audit) -> List<UnknownStatus> {
+  report.carrier_notes?.unknown_statuses else panic("an audit has notes on the carrier")
+}
+
 test "a strange word from beside the day counts only if it fits one of the day's parts" {
   messages = [sent("old", "hi", -1m, ["1", "2"]), sent("new", "hi", 1m, ["1"])]
   receipts = [
@@ -75,13 +79,13 @@ test "a strange word from beside the day counts only if it fits one of the day's
     strange_receipt("2", 0s, "dated in the day"),
     strange_receipt("9", 24h, "fits nothing"),
   ]
-  expect audit_day(messages, receipts).unknown_statuses.map(entry => entry.status)
+  expect strange_words(audit_day(messages, receipts)).map(entry => entry.status)
     == ["dated in the day", "fits both"]
 }
 
 test "strange words are in order of code point, and count as often as they're listed" {
   words: List<Text> = ["😀", "a", "\u{ff21}", "Z", "", "a", "ab", "é"]
   report = audit_day([], words.map(word => strange_receipt("1", 1h, word)))
-  expect report.unknown_statuses.map(entry => "{entry.status}{entry.receipts}")
+  expect strange_words(report).map(entry => "{entry.status}{entry.receipts}")
     == ["1", "Z1", "a2", "ab1", "é1", "\u{ff21}1", "😀1"]
 }

@@ -1,4 +1,4 @@
-// Writes the report for other programs. It has every message and every unused receipt.
+// Writes the report for other programs. It has each of the report's messages and unused receipts.
 import json { Json }
 import ./audit { Audit, Finding, UnknownStatus }
 import ./matching { Receipt }
@@ -8,9 +8,10 @@ data Document {
   totals: Totals,
   customers: List<Customer>,
   messages: List<Finding>,
-  unknown_receipts: List<Receipt>,
-  ambiguous_receipts: List<Receipt>,
-  unknown_statuses: List<UnknownStatus>,
+  // These are absent if there are no notes on the carrier, since [] would say that there were none.
+  unknown_receipts: List<Receipt>? = none,
+  ambiguous_receipts: List<Receipt>? = none,
+  unknown_statuses: List<UnknownStatus>? = none,
 }
 
 Document is Json
@@ -23,18 +24,21 @@ pub fn write(take report: Audit) -> Text {
         summary.has_advice(customer, (old report).findings, (old report).replacements)
       }
       and document.messages == (old report).findings
-      and document.unknown_receipts == (old report).unknown_receipts
-      and document.ambiguous_receipts == (old report).ambiguous_receipts
-      and document.unknown_statuses == (old report).unknown_statuses
+      and document.unknown_receipts == (old report).carrier_notes?.unknown_receipts
+      and document.ambiguous_receipts == (old report).carrier_notes?.ambiguous_receipts
+      and document.unknown_statuses == (old report).carrier_notes?.unknown_statuses
   }
 
-  document = Document {
+  var document = Document {
     totals: summary.totals(report.findings),
     customers: summary.by_customer(report.findings, report.replacements),
     messages: take report.findings,
-    unknown_receipts: take report.unknown_receipts,
-    ambiguous_receipts: take report.ambiguous_receipts,
-    unknown_statuses: take report.unknown_statuses,
+  }
+
+  if take report.carrier_notes is some(notes) {
+    document.unknown_receipts = take notes.unknown_receipts
+    document.ambiguous_receipts = take notes.ambiguous_receipts
+    document.unknown_statuses = take notes.unknown_statuses
   }
 
   json.encode(document) + "\n"

@@ -34,3 +34,9 @@ test "advice adds its three members, even if it's empty, and changes nothing els
       .replace(`"costly_characters":[]}`, `"costly_characters":[],"savings":[],"unreplaced":[]}`)
       .replace(`"no_receipt"}]}`, `"no_receipt"}],"rewording":null}`)
 }
+
+test "with no notes on the carrier, their three members are absent, and not empty or null" {
+  report = audit_day([sent("m1", "Habari", 1h, ["1"])], [strange_receipt("9", 4h, "BUFFRED")])
+  expect write(Audit { ..report, carrier_notes: none })
+    == write(report).cut_text(`,"unknown_receipts":`).0 + "}\n"
+}

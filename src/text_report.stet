@@ -1,7 +1,7 @@
 // Writes the report for people. Every name and word from a server goes through
 // `unicode.format_table`, which makes it safe to show in a terminal.
 import unicode { Align }
-import ./audit { Audit, Finding, UnknownStatus }
+import ./audit { Audit, CarrierNotes, Finding, UnknownStatus }
 import ./savings { Tally }
 import ./summary { Customer, Totals }
 
@@ -116,10 +116,10 @@ fn unknown_statuses(entries: [UnknownStatus]) -> Text {
   section("Status words that weren't understood", ["Word", "Receipts"], 1, rows)
 }
 
-fn unused_receipts(report: Audit) -> Text {
+fn unused_receipts(notes: CarrierNotes) -> Text {
   """
-    Receipts that fit no part: {report.unknown_receipts.size}
-    Receipts that fit several parts or tries, and weren't used: {report.ambiguous_receipts.size}
+    Receipts that fit no part: {notes.unknown_receipts.size}
+    Receipts that fit several parts or tries, and weren't used: {notes.ambiguous_receipts.size}
 
     """
 }
@@ -151,10 +151,13 @@ pub fn write(report: Audit, lists_messages: Bool) -> Text {
   }
 
   if lists_messages { sections.push(messages(report.findings)) }
-  if not report.unknown_statuses.is_empty() {
-    sections.push(unknown_statuses(report.unknown_statuses))
+  if report.carrier_notes is some(notes) {
+    if not notes.unknown_statuses.is_empty() {
+      sections.push(unknown_statuses(notes.unknown_statuses))
+    }
+
+    sections.push(unused_receipts(notes))
   }
 
-  sections.push(unused_receipts(report))
   sections.join("\n")
 }

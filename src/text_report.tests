@@ -83,8 +83,16 @@ test "each kind of unused receipt has its own count" {
 }
 
 test "a quiet day says so" {
-  text = write(Audit {}, lists_messages: false)
+  text = write(audit_day([], []), lists_messages: false)
   expect text.contains("\nOvercharges: none\n\nCharacters that cost extra: none\n\nReceipts")
+}
+
+test "with no notes on the carrier, the report ends with its last table" {
+  receipts = sample_receipts() + [strange_receipt("1", 1h, "BUFFRED")]
+  report = audit_day(sample_messages(), receipts, each(none, some(sample_replacements())))
+  lists_messages = each(false, true)
+  expect write(Audit { ..report, carrier_notes: none }, lists_messages)
+    == write(report, lists_messages).cut_text("\nStatus words").0
 }
 
 test "advice adds two tables after the costly characters, and changes nothing else" {
