@@ -38,8 +38,8 @@ pub data CarrierNotes {
 
 pub data Audit {
   findings: List<Finding> = [],
-  carrier_notes: CarrierNotes? = none,
-  replacements: Replacements? = none,  // what the advice is based on, if any was asked for
+  carrier_notes: CarrierNotes? = none,  // none in a customer's own report
+  replacements: Replacements? = none,   // what the advice is based on, if any was asked for
 }
 
 // The finding's parts and money come from this message's own text, price and bill.
@@ -515,4 +515,11 @@ pub fn audit(
   notes.unknown_statuses = unknown_statuses(period, messages, submissions, receipts, tolerance)
   report.carrier_notes = notes
   report
+}
+
+// Leaves only what's that customer's business. This comes after the audit, since everybody else's
+// parts are still rivals for the receipts.
+pub fn Audit.narrow_to(edit self, customer: [u8]) {
+  @findings.retain(finding => finding.customer.bytes == customer)
+  @carrier_notes = none
 }

@@ -1,4 +1,4 @@
-// whole-text DAY [--through DAY] --tables FILE [--replacements FILE]
+// whole-text DAY [--through DAY] --tables FILE [--replacements FILE] [--customer NAME]
 //
 // Reports which of a day's text messages arrived whole, and what their wording added to the bill.
 // GATEWAY_URL and CARRIER_URL say where the two servers are, and GATEWAY_TOKEN and CARRIER_TOKEN
@@ -22,18 +22,23 @@ import ./summary
 import ./text_report
 import ./wording { Tables, TablesFile }
 
+type CustomerName = Text where not it.is_empty(), "can't be empty"
+
 // Reports which text messages arrived whole, and what their wording added to the bill.
 data Options {
   day: time.Date,             // the day to report on, in Kenyan time, such as 2027-01-08
   through: time.Date?,        // go on to the end of this day
   tables: cli.File,           // the character tables
   replacements: cli.File?,    // advise on rewording, with the replacements in this file
+  customer: CustomerName?,    // report on this customer's messages alone
   tolerance: Tolerance = 2m,  // how far the servers' times for one submission may differ
   messages: Bool,             // list every message too
   json: Bool,                 // print everything as JSON
 } where day <= (through else day), "--through is before DAY"
 
-Options is cli.Cli { day as "DAY", through as "--through DAY" }
+Options is cli.Cli {
+  day as "DAY", through as "--through DAY", customer as "--customer NAME"
+}
 
 // The ways that a run can fail. Each one holds the message for the user.
 type Failure = server_failed(Text) | bad_setup(Text) | output_lost(Text)
@@ -116,7 +121,12 @@ fn run(options: Options) {
     fail Failure.server_failed("can't read {e.source}: {e.reason.operator_message()}")
   }
 
-  report = audit.audit(days, records.messages, records.receipts, tables, options.tolerance, listed)
+  var report =
+    audit.audit(days, records.messages, records.receipts, tables, options.tolerance, listed)
+
+  // A few code points are escaped in an argument, so the name is compared as it was typed.
+  if options.customer is some(name) { report.narrow_to(system.raw_name_bytes(name)) }
+
   output = if options.json {
     json_report.write(report)
   } else {

@@ -939,3 +939,174 @@ test "deleting can save more than the wording cost, but never leaves nothing" {
       """)
   })
 }
+
+// ## One customer's report
+
+const demo_day: [u8] = embed "../demo/day.json"
+const ready_replacements: [u8] = embed "../tables/gsm-replacements.json"
+
+fn with_demo_day(scene: fn()) {
+  day = json.parse(demo_day)
+  Peers.messages = day.at("messages").decode<List<Message>>()
+  carrier_says(day.at("receipts").items().map(item => item.json()))
+  with_servers(scene: scene)
+}
+
+test "a customer gets their own rows, in columns as wide as those need" {
+  with_demo_day(() => {
+    expect run_day("--customer 'Umoja Sacco'") == CommandResult {
+      stdout: """
+        Deliveries and charges (KES)
+        Customer     Messages  Whole  Partial  Failed  Unresolved  Billed  Overcharge  Wording
+        Umoja Sacco         2      1        0       0           1  2.4000      0.8000   0.0000
+        (all)               2      1        0       0           1  2.4000      0.8000   0.0000
+
+        Overcharges
+        Customer     Message  Parts billed  Parts needed  Overcharge
+        Umoja Sacco  m3                  2             1      0.8000
+
+        Characters that cost extra: none
+
+        """,
+    }
+  })
+}
+
+test "a customer's advice and messages are their own too" {
+  with_demo_day(() => {
+    write_file("ready.json", ready_replacements)
+    expect run_day("--customer 'Baraka School' --messages --replacements ready.json")
+      == CommandResult {
+        stdout: """
+          Deliveries and charges (KES)
+          Customer       Messages  Whole  Partial  Failed  Unresolved  Billed  Overcharge  Wording
+          Baraka School         2      1        1       0           0  4.0000      0.0000   2.4000
+          (all)                 2      1        1       0           0  4.0000      0.0000   2.4000
+
+          Overcharges: none
+
+          Characters that cost extra
+          Customer       Character  Messages  Wording
+          Baraka School  U+2019 ’          1   1.6000
+          Baraka School  U+0169 ũ          1   0.8000
+
+          What rewording would save
+          Customer       Replace together  Messages  Saving
+          Baraka School  U+2019 ’                 1  1.6000
+          Baraka School  U+0169 ũ                 1  0.8000
+          (all)                                   2  2.4000
+
+          Characters that have no replacement: none
+
+          Messages
+          Customer       Message  Outcome  Encoding  Arrived  Wording
+          Baraka School  m1       whole    unicode       3/3   1.6000
+          Baraka School  m2       partial  unicode       1/2   0.8000
+
+          """,
+      }
+  })
+}
+
+test "a name that isn't exactly a customer's gets a quiet day" {
+  option = "--customer '{each("umoja sacco", "Umoja", "Umoja Sacco ", "(all)", " ")}'"
+  with_demo_day(() => {
+    expect run_day(option) == CommandResult {
+      stdout: """
+        Deliveries and charges (KES)
+        Customer  Messages  Whole  Partial  Failed  Unresolved  Billed  Overcharge  Wording
+        (all)            0      0        0       0           0  0.0000      0.0000   0.0000
+
+        Overcharges: none
+
+        Characters that cost extra: none
+
+        """,
+    }
+
+    expect run_day("{option} --json") == CommandResult {
+      stdout: `{"totals":{"messages":0,"whole":0,"partial":0,"failed":0,"unresolved":0,`
+        + `"charges":{"billed":0.0000,"overcharge":0.0000,"wording_cost":0.0000}},`
+        + `"customers":[],"messages":[]}`
+        + "\n",
+    }
+  })
+}
+
+fn outcomes(report: Str) -> List<Text> {
+  found = json.parse(report).at("messages").items().list()
+  found.map(item => "{item.at("id").text()} {item.at("outcome").text()}")
+}
+
+test "a customer's report covers several days, and says nothing of the carrier's words" {
+  Peers.messages = [
+    sent("d1", "Habari", 10h, ["1"]),
+    sent("s1", "Habari", 11h, ["2"], customer: "shule"),
+    sent("d2", "Habari", 34h, ["3"]),
+  ]
+  Peers.receipts = [
+    receipt("1", 10h),
+    strange_receipt("2", 11h, "BUFFRED"),
+    strange_receipt("3", 34h, "BUFFRED"),
+  ]
+  with_servers(() => {
+    options = "--through 2027-01-09 --customer duka"
+    report = run_day("{options} --json").stdout
+    document = json.parse(report)
+    expect document.root().entries().map(member => member.name)
+      == ["totals", "customers", "messages"]
+    expect outcomes(report) == ["d1 whole", "d2 unresolved"]
+    expect document.at("totals").at("messages").int() == 2
+    expect document.at("totals").at("charges").at("billed").json() == "1.6000"
+
+    run = run_day(options)
+    expect run.exit_code == 0 and not run.stdout.contains("BUFFRED")
+  })
+}
+
+test "a customer can't take a receipt that could be another customer's" {
+  Peers.messages = [
+    sent("d1", "Habari", 10h, ["1"]),
+    sent("s1", "Habari", 10h + 2m, ["1"], customer: "shule"),
+  ]
+  Peers.receipts = [receipt("1", 10h)]
+  with_servers(() => {
+    expect outcomes(run_day("--customer duka --json").stdout) == ["d1 unresolved"]
+    expect outcomes(run_day("--customer duka --json --tolerance 1m").stdout) == ["d1 whole"]
+  })
+}
+
+test "another customer's contradiction still stops the run" {
+  gateway_pages([m2_with([0]), m2_with([1])])
+  with_servers(() => expect_stop(run_day("--customer shule"), ["m2"]))
+}
+
+test "an empty name is refused before either file is read" {
+  options = each("", "--json --replacements replacements.json")
+  has_files = each(true, false)
+  with_servers(() => {
+    if has_files {
+      write_file("tables.json", small_tables)
+      write_file("replacements.json", `[{"from": "a", "to": "b"}]`)
+    }
+
+    run = run_command("2027-01-08 --tables tables.json {options} --customer ''")
+    expect run is CommandResult { exit_code: 2, stdout: "", .. }
+    expect run.stderr.contains("--customer") and run.stderr.contains("empty")
+  })
+}
+
+test "a customer's report is refused for what any other would be" {
+  (options, error) = each(
+    ("--customer 'Umoja Sacco' --through 2027-01-07", "--through"),
+    ("--customer Ũmoja --replacements replacements.json", "U+0061"),
+    ("--customer --json", "needs a value"),
+  )
+  with_servers(() => {
+    write_file("tables.json", small_tables)
+    write_file("replacements.json", `[{"from": "a", "to": "b"}]`)
+    run = run_command("2027-01-08 --tables tables.json {options}")
+    expect run is CommandResult { exit_code: 2, stdout: "", .. }
+    expect run.stderr.contains(error)
+  })
+}
