@@ -1110,3 +1110,77 @@ test "a customer's report is refused for what any other would be" {
     expect run.stderr.contains(error)
   })
 }
+
+// Several of these look alike, and the last has a code point that's escaped in an argument.
+const odd_names: List<Text> = [
+  "Ũmoja",
+  "U\u{303}moja",
+  "Ũmoja ",
+  "ũmoja",
+  "(all)",
+  "-x",
+  "a=b",
+  "Ũmoja\u{10feff}",
+]
+
+test "each name finds its own customer, code point for code point" {
+  chosen = each(0..odd_names.size)
+  Peers.messages =
+    List.filled_by(odd_names.size, i => sent("m{i}", "Habari", 10h, ["{i}"], odd_names[i]))
+
+  // The simulated machine leaves that escaping to us. test/odd_names.py tries the real one.
+  argument = system.decode_file_name(odd_names[chosen])
+  with_servers(() => {
+    expect outcomes(run_day("--json '--customer={argument}'").stdout) == ["m{chosen} unresolved"]
+  })
+}
+
+type DrawnCustomer = duka | duka_kuu | shule_ya_msingi
+type DrawnEnding = nothing | quote | ellipsis | emoji
+
+table ending_text(ending: DrawnEnding) -> Str {
+  :nothing  => ""
+  :quote    => "’"
+  :ellipsis => "…"
+  :emoji    => "🎉"
+}
+
+// All of these are sent at once, and each of their parts has an identifier of its own.
+data DrawnOrder { customer: DrawnCustomer, ending: DrawnEnding, billed_parts: u8, status: Status? }
+type DrawnOrders = List<DrawnOrder> where it.size <= 6
+
+test "a customer's report is the whole report of a day without the others, less the carrier" (
+  orders: DrawnOrders,
+  chosen: DrawnCustomer,
+  has_advice: Bool,
+) {
+  Peers.messages = []
+  Peers.receipts = []
+  for i, order in orders {
+    message = Message {
+      ..worded("m{i}", letters(100) + ending_text(order.ending)),
+      customer: order.customer.name,
+      billed_parts: order.billed_parts,
+    }
+
+    Peers.messages.push(message)
+    Peers.receipts.append(message.parts.map(tried => match order.status {
+      some(status) => receipt(tried.carrier_id, 10h, status)
+      none => strange_receipt(tried.carrier_id, 10h, "BUFFRED")
+    }))
+  }
+
+  options = if has_advice { "--messages --replacements replacements.json" } else { "--messages" }
+  with_servers(() => {
+    write_file("replacements.json", replacements_json)
+    text = run_day("{options} --customer {chosen.name}")
+    document = run_day("{options} --customer {chosen.name} --json")
+
+    Peers.messages.retain(message => message.customer == chosen.name)
+    tables = run_day(options).stdout.cut_text("\nStatus words").0.cut_text("\nReceipts that").0
+    expect text == CommandResult { stdout: tables }
+
+    members = run_day("{options} --json").stdout.cut_text(`,"unknown_receipts":`).0
+    expect document == CommandResult { stdout: members + "}\n" }
+  })
+}

@@ -125,6 +125,16 @@ for customer in advised["customers"]:
     assert customer.pop("unreplaced") == rows(unreplaced[customer["name"]]), customer
 assert advised == report
 
+# One customer's report is their share of the first. Their name is the start of ten others.
+name = "customer 1"
+run = run_with_servers(command + ["--customer", name], messages, receipts,
+                       stdout=subprocess.PIPE, check=True)
+[row] = [customer for customer in report["customers"] if customer["name"] == name]
+assert json.loads(run.stdout) == {
+    "totals": row["totals"], "customers": [row],
+    "messages": [message for message in report["messages"] if message["customer"] == name],
+}
+
 assert report["unknown_receipts"] == report["ambiguous_receipts"] == []
 assert [customer["name"] for customer in report["customers"]] == sorted(expected)
 for customer in report["customers"]:
