@@ -517,9 +517,19 @@ pub fn audit(
   report
 }
 
+// `own` has each of the customer's findings, unchanged and in order, and nothing else that was
+// found.
+pub spec fn is_narrowed(own: Audit, whole: Audit, customer: [u8]) -> Bool {
+  own.findings == whole.findings.filter(finding => finding.customer.bytes == customer)
+    and own.carrier_notes is none
+    and identical(own.replacements, whole.replacements)
+}
+
 // Leaves only what's that customer's business. This comes after the audit, since everybody else's
 // parts are still rivals for the receipts.
 pub fn Audit.narrow_to(edit self, customer: [u8]) {
+  claim is_narrowed(self, old self, customer)
+
   @findings.retain(finding => finding.customer.bytes == customer)
   @carrier_notes = none
 }

@@ -9,7 +9,7 @@ import json
 import settings
 import system
 import time
-import ./audit
+import ./audit { Audit }
 import ./carrier
 import ./gateway
 import ./gathering
@@ -68,6 +68,23 @@ fn read_replacements(file: Path, tables: Tables) -> Replacements {
   }
 }
 
+// What's written is the whole audit, or the part of it that's the chosen customer's.
+spec fn is_asked_for(written: Audit, report: Audit, customer: CustomerName?) -> Bool {
+  match customer {
+    none => written == report
+    some(name) => audit.is_narrowed(written, report, system.raw_name_bytes(name))
+  }
+}
+
+// The chosen customer, if there is one, could be handed all of it.
+spec fn is_discreet(written: Audit, customer: CustomerName?) -> Bool {
+  if customer is some(name) {
+    written.carrier_notes is none and every finding in written.findings {
+      finding.customer.bytes == system.raw_name_bytes(name)
+    }
+  }
+}
+
 // No report is printed from half of the data. Nothing else is printed, apart from the help.
 claim before io.write_stdout(_) { gathering.gather returned _ and listing.nothing_failed() }
 claim never uses Stdout except [io.write_stdout, cli.read, cli.report]
@@ -94,14 +111,20 @@ fn run(options: Options) {
   claim before io.write_stdout(output) {
     any audit.audit(_, _, _, _, _, _) returned report {
       if options.json {
-        any json_report.write(written) returned text { written == report and text.bytes == output }
+        any json_report.write(written) returned text {
+          is_asked_for(written, report, options.customer) and text.bytes == output
+        }
       } else {
         any text_report.write(written, _) returned text {
-          written == report and text.bytes == output
+          is_asked_for(written, report, options.customer) and text.bytes == output
         }
       }
     }
   }
+
+  // Neither format is even given another customer's message, or anything about other receipts.
+  claim before json_report.write(written) { is_discreet(written, options.customer) }
+  claim before text_report.write(written, _) { is_discreet(written, options.customer) }
 
   // The sums for each costly character rely on this.
   claim every audit.audit(_, _, _, _, _, _) returned report { summary.blames_once(report.findings) }
