@@ -34,6 +34,7 @@ program by itself. Days are in Kenyan time.
 |-|-|
 | `--tables FILE` | The character tables. tables/gsm.json has GSM's default alphabet and part sizes. |
 | `--replacements FILE` | Say what to reword, and what it would save. See below. |
+| `--customer NAME` | Report on this customer's messages alone. See below. |
 | `--through DAY` | Go on to the end of this day. |
 | `--tolerance TIME` | How far the servers' times for one submission may differ. It's `2m` by default. |
 | `--messages` | List every message too. |
@@ -54,8 +55,33 @@ file or replacements file, and 3 if the output was lost.
 - **Status words that weren't understood** is a table that's only there if there are any. Such a word
   settles nothing, so it might hide a failure: ask the carrier what it means. A receipt with one is
   counted as often as it's listed, if it's dated in the chosen days or fits a part of their messages.
-  The JSON always has `unknown_statuses`, a list of `{"status": WORD, "receipts": N}`. Both are in
-  order of the word's code points.
+  The whole report's JSON always has `unknown_statuses`, a list of `{"status": WORD, "receipts": N}`.
+  Both are in order of the word's code points.
+
+## One customer's report
+`--customer` gives a report that can be sent to that customer as it is. It works with all the other
+options.
+
+    python3 demo/servers.py tmp/main 2027-01-08 --tables tables/gsm.json --customer "Umoja Sacco"
+
+    Deliveries and charges (KES)
+    Customer     Messages  Whole  Partial  Failed  Unresolved  Billed  Overcharge  Wording
+    Umoja Sacco         2      1        0       0           1  2.4000      0.8000   0.0000
+    (all)               2      1        0       0           1  2.4000      0.8000   0.0000
+
+    Overcharges
+    Customer     Message  Parts billed  Parts needed  Overcharge
+    Umoja Sacco  m3                  2             1      0.8000
+
+    Characters that cost extra: none
+
+- NAME must equal a message's `customer`, code point for code point. A name with no messages in the
+  chosen days gets the tables of a quiet day, and exit 0, so a misspelled one does too. An empty name is
+  refused with exit 2.
+- Every row and total covers only that customer, and each message has the outcome that it has in the
+  whole report. Everybody's messages are still read, since any of them may be a rival for a receipt.
+- What's between us and the carrier is left out. The text has no table of status words and no closing
+  lines about receipts. The JSON has only `totals`, `customers` and `messages`.
 
 ## What to reword
 A costly character's Wording isn't what replacing it would save, since its messages may have others
@@ -160,6 +186,12 @@ Proved of the totals:
 - Each customer who has a message has one row, whose columns count and add up their own messages and
   nobody else's. So do the figures for each costly character. The overall totals cover every message.
 
+Proved of one customer's report:
+- It's written from all that the whole report found about that customer's messages, unchanged and in
+  order, and from no other customer's message, no unused receipt and no status word. So what's proved
+  above of messages and totals holds of theirs.
+- Without `--customer`, nothing is left out.
+
 Proved of a run:
 - The carrier is asked for the days and for every part of their messages, with the tolerance on each
   side, and the gateway for twice that, so that any rival for a receipt is asked for too. The receipts
@@ -178,6 +210,7 @@ Only tested:
 - Putting times and cursors in a request, joining the pages, the limit on empty pages, and retries.
 - The text report, down to which number goes in which column, the JSON's spelling, and the order of
   the costly characters and of the rows of advice. The "(all)" rows of advice are only tested too.
+- Reading NAME from the command line, and refusing an empty one.
 - Taking the replacements file apart into its entries, and the errors for a bad one.
 - That tables/gsm.json is GSM's alphabet, and what tables/gsm-replacements.json lists.
 
