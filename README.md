@@ -145,19 +145,21 @@ if that's a string, and the field that's wrong.
   and nor does any string but these eight, spelled exactly.
 
 ## What's proved, and what's tested
-The proofs start from the records as they were decoded, and the tables and replacements as they were
-read. They end at the values that the two output formats are written from.
+The proofs start from the servers' records and the two files, once their JSON is decoded, and end at the
+report's figures. Decoding and printing are only tested. That includes the JSON's spelling and all of
+the text report: which rows it has, and which number goes in which column.
 
 Proved of parts and money:
 - A text goes in GSM exactly when the tables list all its characters. There an extension character
   takes two units, and in Unicode one beyond U+FFFF does, as most emoji are.
 - The parts that a message is said to need are the fewest that hold its text, cut between characters.
-- Its bill, overcharge and wording are as defined above, from its own text, price and billed parts.
-  The last two are never negative, and together never exceed the bill.
-- Characters are blamed exactly when the wording cost something. They're in the text, none is basic,
-  and replacing them saves every part that the wording added. They needn't be the fewest that would:
-  if one extension character is blamed, all those in the text are. That they're spared when together
-  they'd cost no part is only tested.
+- A message's bill, overcharge and wording are as defined above, from its own text, price and billed
+  parts. The overcharge and wording are never negative, and together never exceed the bill.
+- Characters are blamed exactly when the wording cost something. They're in the text, and none is basic.
+  Putting one basic character in place of each would save every part that the wording added. A longer
+  replacement, such as three dots for …, may save less.
+- It isn't proved that each blamed character had to be. A text's extension characters are blamed all
+  together, and only if they'd still cost a part with the others replaced. That rule is only tested.
 
 Proved of the advice:
 - Every saving is real. With exactly the named characters replaced, the text isn't empty and needs
@@ -167,16 +169,20 @@ Proved of the advice:
 - A message's saving and overcharge together never exceed its bill.
 - Each message with advice counts in one of its customer's rows of savings, and those add up to the
   savings of the customer's messages. The rows of wording left count and add up as defined above too.
-- A replacement is accepted exactly if it keeps the rules above, and is then kept as it was given.
+- An entry's `from` and `to` are accepted exactly if they keep the rules above, and are then kept as
+  they were given.
 
-Proved of deliveries:
+Proved of deliveries, where a message's parts are those that the gateway made or those that the tables
+call for, whichever are more:
 - Each message that was read, and was accepted in the chosen days, is reported once, and no other is.
-- Receipts go to the parts that were read by the rule above. A try is delivered exactly when one of its
-  receipts says so and none says that it failed, and the other way round for failed. So neither order
-  nor a late interim receipt matters.
+- Each receipt goes to a part, or to none, by the rule above.
+- A try at sending a part is delivered exactly when one of its receipts says so and none says that it
+  failed, and the other way round for failed. So neither order nor a late interim receipt matters.
+- A part is delivered if any try was, and failed if it was tried and every try failed.
 - A message is whole, partial, failed or unresolved as defined above, by its own parts. It's never
-  whole without a delivery receipt for each part, and a report never counts more parts as arrived than
-  it read delivery receipts.
+  whole without a delivery receipt for each part. So one that was sent in too few parts is never whole,
+  even if all of those arrived.
+- The parts that are counted as arrived never outnumber the delivery receipts that were read.
 - A message is always whole if each part has a delivery receipt that fits no other part, and no receipt
   of failure fits any of them.
 - The unused receipts are exactly those of the chosen days that go to no part.
@@ -187,15 +193,17 @@ Proved of the totals:
   nobody else's. So do the figures for each costly character. The overall totals cover every message.
 
 Proved of one customer's report:
-- It's written from all that the whole report found about that customer's messages, unchanged and in
-  order, and from no other customer's message, no unused receipt and no status word. So what's proved
-  above of messages and totals holds of theirs.
+- It's written from all of that customer's messages, in order, each with the outcome and amounts that it
+  has in the whole report.
+- It's written from no other customer's message, no unused receipt and no status word. This doesn't
+  cover errors, which go to standard error and may give the `id` of another customer's message.
 - Without `--customer`, nothing is left out.
 
 Proved of a run:
 - The carrier is asked for the days and for every part of their messages, with the tolerance on each
-  side, and the gateway for twice that, so that any rival for a receipt is asked for too. The receipts
-  that are used were read before the gateway was last asked.
+  side. The gateway is asked for twice the tolerance, to find any other part that a receipt could fit.
+- The receipts are read before the gateway is last asked, so that a part sent during the run can be
+  seen if its receipt was.
 - No request is made for a time outside RFC 3339's years, 0 to 9999.
 - Each message that the gateway listed is kept once, as its fullest listing. No report is printed if
   any two listings contradict each other, and a listing is refused only if it contradicts another.
@@ -208,10 +216,11 @@ Only tested:
 - That a run succeeds when the servers answer well, and its exit code and error when they don't.
 - That the days between the chosen ones and a distant part aren't read.
 - Putting times and cursors in a request, joining the pages, the limit on empty pages, and retries.
-- The text report, down to which number goes in which column, the JSON's spelling, and the order of
-  the costly characters and of the rows of advice. The "(all)" rows of advice are only tested too.
+- That a receipt which is listed twice counts twice among the unused receipts and the status words.
+- The order of the costly characters and of the rows of advice, and the "(all)" rows of advice.
 - Reading NAME from the command line, and refusing an empty one.
 - Taking the replacements file apart into its entries, and the errors for a bad one.
+- Looking up which table a replacement's characters are in. The proofs of the advice trust that.
 - That tables/gsm.json is GSM's alphabet, and what tables/gsm-replacements.json lists.
 
 Checked at run time: the options, the two files and each record, as they're read. Arithmetic that
