@@ -529,6 +529,32 @@ test "a strange word does just what UNKNOWN does, whatever else is said of its p
   })
 }
 
+// ## A part that's tried twice
+
+test "a failed second try doesn't undo a delivery that could be about the first" {
+  delivery = receipt("a1", 10h)
+  first_failure = receipt("a1", 10h - 1m, :failed)
+  second_failure = receipt("a1", 10h + 121s, :failed)
+  cases: List<(List<Receipt>, Text)> = [
+    ([delivery, second_failure], "whole: delivered, failed"),
+    ([delivery, second_failure, first_failure], "unresolved: failed, disputed"),
+    ([delivery], "whole: no_receipt, delivered"),
+  ]
+  (receipts, expected) = cases[each(0..cases.size)]
+
+  again = SentPart { number: 1, carrier_id: "a1", submitted_at: midnight() + 10h + 119s }
+  Peers.messages = [Message { ..m1(), parts: m1().parts + [again] }]
+  Peers.receipts = if each(false, true) { receipts.reversed() } else { receipts }
+  with_servers(() => {
+    report = json.parse(run_day("--json").stdout)
+    found = report.at("messages").items().list()[0]
+    states = found.at("attempts").items().map(attempt => attempt.at("state").text())
+    expect "{found.at("outcome").text()}: {states.join(", ")}" == expected
+    expect report.at("unknown_receipts").json() == "[]"
+    expect report.at("ambiguous_receipts").json() == "[]"
+  })
+}
+
 // ## A model that sees all the records, and compares every receipt with every part
 
 // The times gather at the edges of the day, and of what the command first asks for.
