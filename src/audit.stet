@@ -151,6 +151,36 @@ spec fn fits_a_part(receipt: Receipt, messages: [Message], tolerance: Duration) 
   }
 }
 
+// The receipt fits `messages[m].parts[p]`, and no other try of any part.
+spec fn fits_alone(
+  receipt: Receipt,
+  m: Int,
+  p: Int,
+  messages: [Message],
+  tolerance: Duration,
+) -> Bool {
+  0 <= m < messages.size
+    and 0 <= p < messages[m].parts.size
+    and fits(receipt, messages[m].parts[p], tolerance)
+    and every i in 0..messages.size {
+      every j in 0..messages[i].parts.size {
+        if fits(receipt, messages[i].parts[j], tolerance) { i == m and j == p }
+      }
+    }
+}
+
+spec fn has_own_failure(
+  m: Int,
+  p: Int,
+  messages: [Message],
+  receipts: [Receipt],
+  tolerance: Duration,
+) -> Bool {
+  any receipt in receipts {
+    receipt.status == :failed and fits_alone(receipt, m, p, messages, tolerance)
+  }
+}
+
 // `tries[j]` is of the same part as `tries[p]`, and was submitted first or else is listed first.
 spec fn is_earlier_try(j: Int, p: Int, tries: [SentPart]) -> Bool {
   tries[j].number == tries[p].number
@@ -282,7 +312,7 @@ spec fn confirms_only(
     }
 }
 
-// The carrier confirmed this part, and never said that a try of it failed.
+// The carrier confirmed this part, and could mean a try of it that isn't known to have failed.
 spec fn is_beyond_doubt(
   number: Int,
   m: Int,
@@ -290,12 +320,12 @@ spec fn is_beyond_doubt(
   receipts: [Receipt],
   tolerance: Duration,
 ) -> Bool {
-  any receipt in receipts { confirms_only(receipt, number, m, messages, tolerance) }
-    and every sent in messages[m].parts {
-      every receipt in receipts {
-        not (sent.number == number and receipt.status == :failed and fits(receipt, sent, tolerance))
-      }
+  any receipt in receipts {
+    confirms_only(receipt, number, m, messages, tolerance) and any p in 0..messages[m].parts.size {
+      fits(receipt, messages[m].parts[p], tolerance)
+        and not has_own_failure(m, p, messages, receipts, tolerance)
     }
+  }
 }
 
 // The positions of those of the first `count` messages that were accepted in the period.
@@ -460,7 +490,7 @@ pub fn audit(
   }
 
   // Nobody is left in doubt about a message if the carrier left none, however often its parts were
-  // sent.
+  // sent, and whatever became of their other tries.
   claim every k, m in accepted_in(period, messages, messages.size) {
     if every number in 1..=max(messages[m].part_count, result.findings[k].needed_parts) {
       is_beyond_doubt(number, m, messages, receipts, tolerance)

@@ -66,6 +66,29 @@ test "one failure doesn't stand for two tries, and two don't hide a delivery" {
     == :unresolved
 }
 
+type Minute = Int where 0 <= it <= 6
+type DrawnTries = List<Minute> where it.size <= 4
+type DrawnReceipts = List<(Minute, Status)> where it.size <= 6
+
+test "a part arrives exactly if a delivery could be about a try with no failure of its own" (
+  tries: DrawnTries,
+  told: DrawnReceipts,
+) {
+  fitting = told.map(((minute, status)) => {
+    (status, List.filled_by(tries.size, p => p).filter(p => (tries[p] - minute).abs() <= 2))
+  })
+
+  has_arrived = fitting.any(((status, fitted)) => {
+    status == :delivered and fitted.any(p => not fitting.has((:failed, [p])))
+  })
+
+  messages = [tried_at(tries.map(minute => 1h + 1m * minute))]
+  receipts = told.map(((minute, status)) => receipt("1", 1h + 1m * minute, status))
+  findings = audit_day(messages, receipts).findings
+  expect (findings[0].outcome == :whole) == has_arrived
+  expect audit_day(messages, receipts.reversed()).findings == findings
+}
+
 fn strange_words(report: Audit) -> List<UnknownStatus> {
   report.carrier_notes?.unknown_statuses else panic("an audit has notes on the carrier")
 }
