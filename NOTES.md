@@ -21,6 +21,7 @@ None.
 12. A customer's report shows no name, message, character or amount of any other customer's.
 13. A customer's report says of each message just what the whole report says. Other customers' parts
     are still rivals for a receipt, so that rule 3 holds.
+14. One try's failure never undoes a delivery that could be about another, unfailed try of that part.
 
 ## Other rules that a user would notice
 - A message belongs to the day on which the gateway accepted it, however late its parts went out. An
@@ -29,8 +30,8 @@ None.
   whichever are more. A part that was never submitted is unresolved, not failed.
 - A part that was submitted again is delivered if any try was, and failed only if every try failed.
   Tries that no receipt can tell apart never count as failed, since one failure may be listed twice.
-- If one try has both a delivery receipt and a failure, neither is believed. A failure that could be
-  about another try doesn't undo a delivery.
+- If one try is given both a delivery receipt and a failure, neither is believed. A failure that could
+  be about another try doesn't undo a delivery.
 - A message's `text` is what was sent. If it was sent in fewer parts than the tables call for, it's
   never whole.
 - A failed message is billed like any other. Billing too few parts offsets no overcharge.

@@ -48,7 +48,8 @@ file or replacements file, and 3 if the output was lost.
   if one was delivered and another failed, and otherwise **unresolved**.
 - A receipt goes to the part with its identifier that was submitted within the tolerance of the time
   that it gives. If there are several such parts, it goes to none. If it fits several tries of one
-  part, it's used only if it says "delivered", and goes to the last of them.
+  part, it's used only if it says "delivered". It then goes to the last of them that has no failure of
+  its own, which is one that fits that try alone. If they all have one, it goes to the last.
 - **Overcharge** is the price of the parts that were billed but not needed.
 - **Wording** is the price of the parts that were billed and needed, but that a text of as many basic
   characters wouldn't need. A message with two costly characters is listed in full under both.
@@ -183,8 +184,8 @@ call for, whichever are more:
   whole without a delivery receipt for each part. So one that was sent in too few parts is never whole,
   even if all of those arrived.
 - The parts that are counted as arrived never outnumber the delivery receipts that were read.
-- A message is always whole if each part has a delivery receipt that fits no other part, and no receipt
-  of failure fits any of them.
+- A message is always whole if each part has a delivery receipt that fits no other part, and fits a try
+  with no failure of its own. So another try's failure never undoes that delivery.
 - The unused receipts are exactly those of the chosen days that go to no part.
 - The words that weren't understood are counted and ordered as defined above.
 

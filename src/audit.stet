@@ -181,31 +181,60 @@ spec fn has_own_failure(
   }
 }
 
-// `tries[j]` is of the same part as `tries[p]`, and was submitted first or else is listed first.
-spec fn is_earlier_try(j: Int, p: Int, tries: [SentPart]) -> Bool {
+// Tries `j` and `p` of `messages[m]` are of one part, and a delivery that fits both isn't for `j`.
+// If just one has failed, that one gives way. Otherwise the one that was submitted first does, or
+// else the one that's listed first.
+spec fn gives_way(
+  j: Int,
+  p: Int,
+  m: Int,
+  messages: [Message],
+  receipts: [Receipt],
+  tolerance: Duration,
+) -> Bool {
+  tries = messages[m].parts
+  has_failed = has_own_failure(m, j, messages, receipts, tolerance)
   tries[j].number == tries[p].number
-    and tries[j].submitted_at <= tries[p].submitted_at
-    and (tries[j].submitted_at < tries[p].submitted_at or j < p)
+    and if has_failed != has_own_failure(m, p, messages, receipts, tolerance) {
+      has_failed
+    } else {
+      tries[j].submitted_at <= tries[p].submitted_at
+        and (tries[j].submitted_at < tries[p].submitted_at or j < p)
+    }
 }
 
 // The receipt fits `messages[m].parts[p]`, and no other part of any message. Only one that says
-// "delivered" may fit earlier tries of that part too.
-spec fn serves(receipt: Receipt, m: Int, p: Int, messages: [Message], tolerance: Duration) -> Bool {
+// "delivered" may fit other tries of that part too.
+spec fn serves(
+  receipt: Receipt,
+  m: Int,
+  p: Int,
+  messages: [Message],
+  receipts: [Receipt],
+  tolerance: Duration,
+) -> Bool {
   0 <= m < messages.size
     and 0 <= p < messages[m].parts.size
     and fits(receipt, messages[m].parts[p], tolerance)
     and every i in 0..messages.size {
       every j in 0..messages[i].parts.size {
         if fits(receipt, messages[i].parts[j], tolerance) and (i != m or j != p) {
-          receipt.status == :delivered and i == m and is_earlier_try(j, p, messages[m].parts)
+          receipt.status == :delivered
+            and i == m
+            and gives_way(j, p, m, messages, receipts, tolerance)
         }
       }
     }
 }
 
-spec fn serves_a_part(receipt: Receipt, messages: [Message], tolerance: Duration) -> Bool {
+spec fn serves_a_part(
+  receipt: Receipt,
+  messages: [Message],
+  receipts: [Receipt],
+  tolerance: Duration,
+) -> Bool {
   any m in 0..messages.size {
-    any p in 0..messages[m].parts.size { serves(receipt, m, p, messages, tolerance) }
+    any p in 0..messages[m].parts.size { serves(receipt, m, p, messages, receipts, tolerance) }
   }
 }
 
@@ -232,7 +261,7 @@ spec fn ambiguous(
   receipts.filter(receipt => {
     period.start <= receipt.submitted_at < period.end
       and fits_a_part(receipt, messages, tolerance)
-      and not serves_a_part(receipt, messages, tolerance)
+      and not serves_a_part(receipt, messages, receipts, tolerance)
   })
 }
 
@@ -245,7 +274,7 @@ spec fn has_receipt(
   tolerance: Duration,
 ) -> Bool {
   any receipt in receipts {
-    receipt.status == status and serves(receipt, m, p, messages, tolerance)
+    receipt.status == status and serves(receipt, m, p, messages, receipts, tolerance)
   }
 }
 
@@ -425,7 +454,16 @@ fn unknown_statuses(
 
     invariant every _, count in counts { count > 0 }
 
-    proof own_match_agrees(matches[i], receipt, period, messages, submissions, own, tolerance)
+    proof own_match_agrees(
+      matches[i],
+      receipt,
+      period,
+      messages,
+      submissions,
+      own,
+      strange,
+      tolerance,
+    )
     is_ours = period.has(receipt.submitted_at) or matches[i] is not :unknown
     if is_ours and receipt.unknown_word is some(word) { counts.get_or_insert(word, 0) += 1 }
   }
@@ -533,7 +571,7 @@ pub fn audit(
 
   var notes = CarrierNotes {}
   for i, receipt in receipts {
-    proof match_agrees(matched.matches[i], receipt, messages, submissions, tolerance)
+    proof match_agrees(matched.matches[i], receipt, messages, submissions, receipts, tolerance)
     if not period.has(receipt.submitted_at) { continue }
     match matched.matches[i] {
       :only(_) => {}

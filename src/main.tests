@@ -629,16 +629,22 @@ fn tries_that_fit(told: Receipt, messages: [Message]) -> List<TryAt> {
   found
 }
 
-fn model_owner(told: Receipt, messages: [Message]) -> TryAt? {
+fn has_own_failure(at: TryAt, messages: [Message], receipts: [Receipt]) -> Bool {
+  receipts.any(told => told.status == :failed and tries_that_fit(told, messages) == [at])
+}
+
+fn model_owner(told: Receipt, messages: [Message], receipts: [Receipt]) -> TryAt? {
   tries = tries_that_fit(told, messages)
   parts = Set.of(tries.map(((m, p)) => (m, messages[m].parts[p].number)))
   if parts.size > 1 or (tries.size > 1 and told.status != :delivered) { return none }
-  try tries.sorted_by(((m, p)) => messages[m].parts[p].submitted_at).last()
+  in_order = tries.sorted_by(((m, p)) => messages[m].parts[p].submitted_at)
+  try (in_order.last_where(at => not has_own_failure(at, messages, receipts)) else in_order.last())
 }
 
 // Returns the final status of a try, if its own receipts agree on one.
 fn model_verdict(at: TryAt, messages: [Message], receipts: [Receipt]) -> Status? {
-  finals = receipts.filter(told => told.status != :interim and model_owner(told, messages) == at)
+  finals =
+    receipts.filter(told => told.status != :interim and model_owner(told, messages, receipts) == at)
   first = try finals.first()
   if finals.all(told => told.status == first.status) { first.status } else { none }
 }
@@ -682,7 +688,9 @@ test "the outcomes, the unused receipts and the strange words agree with the mod
         .map(m => "{messages[m].id} {model_outcome(m, messages, receipts)}")
 
     fit_counts = receipts
-      .filter(told => is_in_day(told.submitted_at) and model_owner(told, messages) is none)
+      .filter(
+        told => is_in_day(told.submitted_at) and model_owner(told, messages, receipts) is none
+      )
       .map(told => tries_that_fit(told, messages).size)
     expect report.at("unknown_receipts").items().count() == fit_counts.count(count => count == 0)
     expect report.at("ambiguous_receipts").items().count() == fit_counts.count(count => count > 1)

@@ -35,17 +35,7 @@ pub spec fn could_be_about(receipt: Receipt, submission: Submission, tolerance: 
       <= tolerance.micros()
 }
 
-// The two are of the same part, and the one at `i` was submitted first or else is listed first.
-pub spec fn is_earlier_try(i: Int, at: Int, submissions: [Submission]) -> Bool {
-  submissions[i].part == submissions[at].part
-    and submissions[i].submitted_at <= submissions[at].submitted_at
-    and (submissions[i].submitted_at < submissions[at].submitted_at or i < at)
-}
-
-// A receipt goes to a submission if it could be about that one and no other. One that says
-// "delivered" may also fit earlier tries of the same part, since the part arrived whichever it
-// means. A failure can't be shared like that, because another try may still arrive.
-pub spec fn goes_to(
+pub spec fn is_only_about(
   receipt: Receipt,
   at: Int,
   submissions: [Submission],
@@ -54,8 +44,49 @@ pub spec fn goes_to(
   0 <= at < submissions.size
     and could_be_about(receipt, submissions[at], tolerance)
     and every i, other in submissions {
+      if could_be_about(receipt, other, tolerance) { i == at }
+    }
+}
+
+// Says of each submission whether there's a failure that could be about it and no other.
+pub spec fn own_failures(
+  receipts: [Receipt],
+  submissions: [Submission],
+  tolerance: Duration,
+) -> [Bool] {
+  range_list(0, submissions.size).map(at => any receipt in receipts {
+    receipt.status == :failed and is_only_about(receipt, at, submissions, tolerance)
+  })
+}
+
+// The two are of the same part, and a delivery that fits both isn't for the one at `i`. If just one
+// has failed, that one gives way. Otherwise the one that was submitted first does, or else the one
+// that's listed first.
+pub spec fn gives_way(i: Int, at: Int, submissions: [Submission], has_failed: [Bool]) -> Bool {
+  submissions[i].part == submissions[at].part
+    and if has_failed[i] != has_failed[at] {
+      has_failed[i]
+    } else {
+      submissions[i].submitted_at <= submissions[at].submitted_at
+        and (submissions[i].submitted_at < submissions[at].submitted_at or i < at)
+    }
+}
+
+// A receipt goes to a submission if it could be about that one and no other. One that says
+// "delivered" may also fit other tries of the same part, since the part arrived whichever it
+// means. A failure can't be shared like that, because another try may still arrive.
+pub spec fn goes_to(
+  receipt: Receipt,
+  at: Int,
+  submissions: [Submission],
+  has_failed: [Bool],
+  tolerance: Duration,
+) -> Bool {
+  0 <= at < submissions.size
+    and could_be_about(receipt, submissions[at], tolerance)
+    and every i, other in submissions {
       if i != at and could_be_about(receipt, other, tolerance) {
-        receipt.status == :delivered and is_earlier_try(i, at, submissions)
+        receipt.status == :delivered and gives_way(i, at, submissions, has_failed)
       }
     }
 }
@@ -64,10 +95,11 @@ pub spec fn is_right(
   found: Match,
   receipt: Receipt,
   submissions: [Submission],
+  has_failed: [Bool],
   tolerance: Duration,
 ) -> Bool {
   match found {
-    :only(at) => goes_to(receipt, at, submissions, tolerance)
+    :only(at) => goes_to(receipt, at, submissions, has_failed, tolerance)
     :unknown => every submission in submissions {
       not could_be_about(receipt, submission, tolerance)
     }
@@ -122,9 +154,16 @@ fn side(submission: Submission, receipt: Receipt, tolerance: Tolerance) -> Side 
   if gap < -tolerance { :before } else if gap > tolerance { :after } else { :among }
 }
 
-fn find(receipt: Receipt, submissions: [Submission], order: [Size], tolerance: Tolerance) -> Match {
-  proved require is_index(order, submissions)
-  claim is_right(result, receipt, submissions, tolerance)
+// `has_failed` only matters to a receipt that says "delivered".
+fn find(
+  receipt: Receipt,
+  submissions: [Submission],
+  order: [Size],
+  has_failed: [Bool],
+  tolerance: Tolerance,
+) -> Match {
+  proved require is_index(order, submissions), has_failed.size == submissions.size
+  claim is_right(result, receipt, submissions, has_failed, tolerance)
 
   first = order.partition_point(at => side(submissions[at], receipt, tolerance) == :before)
   if first == order.size or side(submissions[order[first]], receipt, tolerance) == :after {
@@ -132,15 +171,40 @@ fn find(receipt: Receipt, submissions: [Submission], order: [Size], tolerance: T
   }
 
   part = submissions[order[first]].part
-  var last = first
+  var last = first, chosen = first
   while last + 1 < order.size and side(submissions[order[last + 1]], receipt, tolerance) == :among {
     invariant last == first or receipt.status == :delivered
+    invariant first <= chosen <= last
+    invariant every i in first..=last {
+      i == chosen or gives_way(order[i], order[chosen], submissions, has_failed)
+    }
 
     last += 1
     if receipt.status != :delivered or submissions[order[last]].part != part { return :ambiguous }
+    if has_failed[order[chosen]] or not has_failed[order[last]] { chosen = last }
   }
 
-  :only(order[last])
+  :only(order[chosen])
+}
+
+fn find_failures(
+  receipts: [Receipt],
+  submissions: [Submission],
+  order: [Size],
+  tolerance: Tolerance,
+) -> List<Bool> {
+  proved require is_index(order, submissions)
+  claim result == own_failures(receipts, submissions, tolerance)
+
+  var has_failed = List.filled(submissions.size, false)
+  for receipt in receipts {
+    if receipt.status != :failed { continue }
+    if find(receipt, submissions, order, has_failed, tolerance) is :only(at) {
+      has_failed[at] = true
+    }
+  }
+
+  has_failed
 }
 
 // One of the first `count` receipts went to this submission, and had this status.
@@ -175,7 +239,13 @@ pub spec fn follows(
 pub fn attach(receipts: [Receipt], submissions: [Submission], tolerance: Tolerance) -> Matching {
   claim result.matches.size == receipts.size and result.states.size == submissions.size
   claim every i, receipt in receipts {
-    is_right(result.matches[i], receipt, submissions, tolerance)
+    is_right(
+      result.matches[i],
+      receipt,
+      submissions,
+      own_failures(receipts, submissions, tolerance),
+      tolerance,
+    )
   }
 
   claim every at, state in result.states {
@@ -187,7 +257,10 @@ pub fn attach(receipts: [Receipt], submissions: [Submission], tolerance: Toleran
     <= receipts.count(receipt => receipt.status == :delivered)
 
   order = index(submissions)
-  matches = receipts.map(receipt => find(receipt, submissions, order, tolerance))
+
+  // All the failures are placed before any delivery, so that the order of receipts doesn't matter.
+  has_failed = find_failures(receipts, submissions, order, tolerance)
+  matches = receipts.map(receipt => find(receipt, submissions, order, has_failed, tolerance))
 
   var states = List.filled(submissions.size, State.no_receipt)
   for i, found in matches {

@@ -36,6 +36,20 @@ test "of the receipts that fit several tries of one part, only a delivery is use
   expect matching.states == [:no_receipt, :delivered, :no_receipt, :no_receipt]
 }
 
+test "a delivery passes over the tries that have a failure of their own, unless all have" {
+  tries = [sent("7", 2m), sent("7", -2m), sent("7", 0s)]
+  delivery = told("7", 0s, :delivered)
+  expect attach([delivery, told("7", 3m, :failed)], tries, 2m).states
+    == [:failed, :no_receipt, :delivered]
+  expect attach([delivery, told("7", 3m, :failed), told("7", -3m, :failed)], tries[..2], 2m).states
+    == [:disputed, :failed]
+
+  // A failure that fits another try too, even of another part, is no try's own.
+  expect attach([delivery, told("7", 1m, :failed)], tries, 2m).matches == [:only(0), :ambiguous]
+  expect attach([delivery, told("7", 3m, :failed)], tries + [sent("7", 4m, message: 1)], 2m).matches
+    == [:only(0), :ambiguous]
+}
+
 test "a rival is seen before, between or after the tries of a part" {
   tries = [sent("7", -1m), sent("7", 1m), sent("7", each(-2m, 0s, 2m), message: 1)]
   expect attach([told("7", 0s, :delivered)], tries, 2m).matches == [:ambiguous]

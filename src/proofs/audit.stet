@@ -39,8 +39,7 @@ proof fn messages_do_not_overlap(messages: [Message], a: Int, b: Int) {
   }
 }
 
-proof fn matched_is_served(
-  found: Match,
+proof fn lone_fits_agree(
   receipt: Receipt,
   m: Int,
   p: Int,
@@ -48,21 +47,94 @@ proof fn matched_is_served(
   submissions: [Submission],
   tolerance: Duration,
 ) {
-  require is_flattened(submissions, messages),
-    matching.is_right(found, receipt, submissions, tolerance)
+  require is_flattened(submissions, messages)
   require 0 <= m < messages.size, 0 <= p < messages[m].parts.size
-  claim (found is :only(at) and at == offset(messages, m) + p)
-    == serves(receipt, m, p, messages, tolerance)
+  claim matching.is_only_about(receipt, offset(messages, m) + p, submissions, tolerance)
+    == fits_alone(receipt, m, p, messages, tolerance)
 
   here = offset(messages, m) + p
-  prove (found is :only(at) and at == here)
-    == matching.goes_to(receipt, here, submissions, tolerance)
+  if matching.is_only_about(receipt, here, submissions, tolerance) {
+    prove every i in 0..messages.size {
+      every j in 0..messages[i].parts.size {
+        if fits(receipt, messages[i].parts[j], tolerance) { i == m and j == p }
+      }
+    } by {
+      messages_do_not_overlap(messages, i, m)
+    }
+  }
 
-  if matching.goes_to(receipt, here, submissions, tolerance) {
+  if fits_alone(receipt, m, p, messages, tolerance) {
+    prove every at in 0..submissions.size {
+      if matching.could_be_about(receipt, submissions[at], tolerance) { at == here }
+    } by {
+      i = owner(messages, at, messages.size)
+      prove fits(receipt, messages[i].parts[at - offset(messages, i)], tolerance)
+        == matching.could_be_about(receipt, submissions[at], tolerance)
+    }
+  }
+}
+
+proof fn failures_agree(
+  m: Int,
+  p: Int,
+  messages: [Message],
+  submissions: [Submission],
+  receipts: [Receipt],
+  tolerance: Duration,
+) {
+  require is_flattened(submissions, messages)
+  require 0 <= m < messages.size, 0 <= p < messages[m].parts.size
+  claim matching.own_failures(receipts, submissions, tolerance)[offset(messages, m) + p]
+    == has_own_failure(m, p, messages, receipts, tolerance)
+
+  prove every receipt in receipts {
+    matching.is_only_about(receipt, offset(messages, m) + p, submissions, tolerance)
+      == fits_alone(receipt, m, p, messages, tolerance)
+  } by {
+    lone_fits_agree(receipt, m, p, messages, submissions, tolerance)
+  }
+}
+
+proof fn matched_is_served(
+  found: Match,
+  receipt: Receipt,
+  m: Int,
+  p: Int,
+  messages: [Message],
+  submissions: [Submission],
+  receipts: [Receipt],
+  tolerance: Duration,
+) {
+  require is_flattened(submissions, messages),
+    matching.is_right(
+      found,
+      receipt,
+      submissions,
+      matching.own_failures(receipts, submissions, tolerance),
+      tolerance,
+    )
+  require 0 <= m < messages.size, 0 <= p < messages[m].parts.size
+  claim (found is :only(at) and at == offset(messages, m) + p)
+    == serves(receipt, m, p, messages, receipts, tolerance)
+
+  here = offset(messages, m) + p
+  has_failed = matching.own_failures(receipts, submissions, tolerance)
+  prove every j in 0..messages[m].parts.size {
+    has_failed[offset(messages, m) + j] == has_own_failure(m, j, messages, receipts, tolerance)
+  } by {
+    failures_agree(m, j, messages, submissions, receipts, tolerance)
+  }
+
+  prove (found is :only(at) and at == here)
+    == matching.goes_to(receipt, here, submissions, has_failed, tolerance)
+
+  if matching.goes_to(receipt, here, submissions, has_failed, tolerance) {
     prove every i in 0..messages.size {
       every j in 0..messages[i].parts.size {
         if fits(receipt, messages[i].parts[j], tolerance) and (i != m or j != p) {
-          receipt.status == :delivered and i == m and is_earlier_try(j, p, messages[m].parts)
+          receipt.status == :delivered
+            and i == m
+            and gives_way(j, p, m, messages, receipts, tolerance)
         }
       }
     } by {
@@ -70,10 +142,10 @@ proof fn matched_is_served(
     }
   }
 
-  if serves(receipt, m, p, messages, tolerance) {
+  if serves(receipt, m, p, messages, receipts, tolerance) {
     prove every at in 0..submissions.size {
       if at != here and matching.could_be_about(receipt, submissions[at], tolerance) {
-        receipt.status == :delivered and matching.is_earlier_try(at, here, submissions)
+        receipt.status == :delivered and matching.gives_way(at, here, submissions, has_failed)
       }
     } by {
       i = owner(messages, at, messages.size)
@@ -95,7 +167,13 @@ proof fn settles(
 ) {
   require is_flattened(submissions, messages), matches.size == receipts.size
   require every i, receipt in receipts {
-    matching.is_right(matches[i], receipt, submissions, tolerance)
+    matching.is_right(
+      matches[i],
+      receipt,
+      submissions,
+      matching.own_failures(receipts, submissions, tolerance),
+      tolerance,
+    )
   }
 
   require 0 <= m < messages.size, 0 <= p < messages[m].parts.size
@@ -104,9 +182,9 @@ proof fn settles(
 
   prove every i, receipt in receipts {
     (matches[i] is :only(at) and at == offset(messages, m) + p)
-      == serves(receipt, m, p, messages, tolerance)
+      == serves(receipt, m, p, messages, receipts, tolerance)
   } by {
-    matched_is_served(matches[i], receipt, m, p, messages, submissions, tolerance)
+    matched_is_served(matches[i], receipt, m, p, messages, submissions, receipts, tolerance)
   }
 }
 
@@ -115,12 +193,19 @@ proof fn match_agrees(
   receipt: Receipt,
   messages: [Message],
   submissions: [Submission],
+  receipts: [Receipt],
   tolerance: Duration,
 ) {
   require is_flattened(submissions, messages),
-    matching.is_right(found, receipt, submissions, tolerance)
+    matching.is_right(
+      found,
+      receipt,
+      submissions,
+      matching.own_failures(receipts, submissions, tolerance),
+      tolerance,
+    )
   claim (found is :unknown) == not fits_a_part(receipt, messages, tolerance)
-  claim (found is :only(_)) == serves_a_part(receipt, messages, tolerance)
+  claim (found is :only(_)) == serves_a_part(receipt, messages, receipts, tolerance)
 
   if found is :ambiguous {
     prove any at in 0..submissions.size {
@@ -141,15 +226,24 @@ proof fn match_agrees(
 
   prove every m in 0..messages.size {
     every p in 0..messages[m].parts.size {
-      if serves(receipt, m, p, messages, tolerance) { found is :only(_) }
+      if serves(receipt, m, p, messages, receipts, tolerance) { found is :only(_) }
     }
   } by {
-    matched_is_served(found, receipt, m, p, messages, submissions, tolerance)
+    matched_is_served(found, receipt, m, p, messages, submissions, receipts, tolerance)
   }
 
   if found is :only(at) {
     m = owner(messages, at, messages.size)
-    matched_is_served(found, receipt, m, at - offset(messages, m), messages, submissions, tolerance)
+    matched_is_served(
+      found,
+      receipt,
+      m,
+      at - offset(messages, m),
+      messages,
+      submissions,
+      receipts,
+      tolerance,
+    )
     prove fits(receipt, messages[m].parts[at - offset(messages, m)], tolerance)
   }
 }
@@ -167,9 +261,17 @@ proof fn own_match_agrees(
   messages: [Message],
   submissions: [Submission],
   own: [Submission],
+  receipts: [Receipt],
   tolerance: Duration,
 ) {
-  require is_flattened(submissions, messages), matching.is_right(found, receipt, own, tolerance)
+  require is_flattened(submissions, messages),
+    matching.is_right(
+      found,
+      receipt,
+      own,
+      matching.own_failures(receipts, own, tolerance),
+      tolerance,
+    )
   require every submission in own {
     submissions.has(submission) and is_own(submission, period, messages)
   }
@@ -229,13 +331,29 @@ proof fn whole_is_confirmed(
     }
 }
 
-// The last try that a receipt fits, among the first `count`, or -1.
-spec fn last_fit(receipt: Receipt, tries: [SentPart], count: Int, tolerance: Duration) -> Int {
-  require 0 <= count <= tries.size
+// The last try of `messages[m]` that a receipt fits and that has no failure of its own, among the
+// first `count`, or -1.
+spec fn last_unfailed(
+  receipt: Receipt,
+  m: Int,
+  count: Int,
+  messages: [Message],
+  receipts: [Receipt],
+  tolerance: Duration,
+) -> Int {
+  require 0 <= m < messages.size, 0 <= count <= messages[m].parts.size
+
+  spec tries = messages[m].parts
   claim -1 <= result < count
-  claim if result >= 0 { fits(receipt, tries[result], tolerance) }
+  claim if result >= 0 {
+    fits(receipt, tries[result], tolerance)
+      and not has_own_failure(m, result, messages, receipts, tolerance)
+  }
+
   claim every j in 0..count {
-    if j != result and fits(receipt, tries[j], tolerance) {
+    if j != result
+        and fits(receipt, tries[j], tolerance)
+        and not has_own_failure(m, j, messages, receipts, tolerance) {
       result >= 0
         and tries[j].submitted_at <= tries[result].submitted_at
         and (tries[j].submitted_at < tries[result].submitted_at or j < result)
@@ -243,9 +361,11 @@ spec fn last_fit(receipt: Receipt, tries: [SentPart], count: Int, tolerance: Dur
   }
 
   if count == 0 { return -1 }
-  before = last_fit(receipt, tries, count - 1, tolerance)
-  if not fits(receipt, tries[count - 1], tolerance) { return before }
-  if before >= 0 and tries[count - 1].submitted_at < tries[before].submitted_at {
+  before = last_unfailed(receipt, m, count - 1, messages, receipts, tolerance)
+  if not fits(receipt, messages[m].parts[count - 1], tolerance) { return before }
+  if has_own_failure(m, count - 1, messages, receipts, tolerance) { return before }
+  if before >= 0
+      and messages[m].parts[count - 1].submitted_at < messages[m].parts[before].submitted_at {
     before
   } else {
     count - 1
@@ -269,18 +389,29 @@ proof fn undoubted_is_whole(
     }
 
   tries = messages[m].parts
+  prove every p in 0..tries.size {
+    if not has_own_failure(m, p, messages, receipts, tolerance) {
+      not has_receipt(:failed, m, p, messages, receipts, tolerance)
+    }
+  }
+
   prove every receipt in receipts {
     every number: Int {
-      if confirms_only(receipt, number, m, messages, tolerance) {
-        any p in 0..tries.size {
-          tries[p].number == number and serves(receipt, m, p, messages, tolerance)
-        }
+      if confirms_only(receipt, number, m, messages, tolerance) and any p in 0..tries.size {
+        fits(receipt, tries[p], tolerance)
+          and not has_own_failure(m, p, messages, receipts, tolerance)
+      } {
+        delivery.some_try_arrived(finding.attempts, number)
       }
     }
   } by {
-    p = last_fit(receipt, tries, tries.size, tolerance)
-    prove if confirms_only(receipt, number, m, messages, tolerance) {
-      p >= 0 and tries[p].number == number and serves(receipt, m, p, messages, tolerance)
+    p = last_unfailed(receipt, m, tries.size, messages, receipts, tolerance)
+    prove if confirms_only(receipt, number, m, messages, tolerance) and p >= 0 {
+      tries[p].number == number and serves(receipt, m, p, messages, receipts, tolerance)
+    }
+
+    prove if confirms_only(receipt, number, m, messages, tolerance) and p >= 0 {
+      finding.attempts[p].state == :delivered
     }
   }
 
