@@ -1169,6 +1169,46 @@ test "each name finds its own customer, code point for code point" {
   })
 }
 
+// Has the gateway list a message for each customer, whose name is given as it's spelled in JSON.
+fn gateway_spells(customers: [Text]) {
+  items = List.filled_by(customers.size, i => {
+    json.encode(sent("m{i}", "Habari", 10h, ["{i}"], customer: "NAME"))
+      .replace("NAME", customers[i])
+  })
+
+  Peers.scripts["gateway"] = [page_json(items)]
+}
+
+test "names that end in half an emoji share a row of the whole report, but no report of their own" {
+  gateway_spells([`duka\ud83d`, `duka\ud83c`])
+  with_servers(() => {
+    run = run_day("--customer duka\u{fffd}")
+    expect run is CommandResult { exit_code: 2, stdout: "", .. }
+    expect Peers.calls == 0
+    expect rows(run_day().stdout).contains("duka\u{fffd} 2 0 0 0 2 1.6000 ")
+  })
+}
+
+test "a name with U+FFFD is refused before either file is read, and one with a whole emoji isn't" {
+  (tables, options, error) = each(
+    (small_tables, "--customer duka\u{fffd}", "U+FFFD"),
+    (
+      small_tables,
+      "--json --replacements replacements.json --customer 'Umoja \u{fffd} Sacco'",
+      "U+FFFD",
+    ),
+    ("\{", "--customer=\u{fffd}", "U+FFFD"),
+    (small_tables, "--customer duka🎉 --replacements replacements.json", "U+0061"),
+  )
+  with_servers(() => {
+    write_file("tables.json", tables)
+    write_file("replacements.json", `[{"from": "a", "to": "b"}]`)
+    run = run_command("2027-01-08 --tables tables.json {options}")
+    expect run is CommandResult { exit_code: 2, stdout: "", .. }
+    expect run.stderr.contains(error)
+  })
+}
+
 type DrawnCustomer = duka | duka_kuu | shule_ya_msingi
 type DrawnEnding = nothing | quote | ellipsis | emoji
 
