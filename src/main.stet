@@ -76,11 +76,14 @@ spec fn is_asked_for(written: Audit, report: Audit, customer: CustomerName?) -> 
   }
 }
 
-// The chosen customer, if there is one, could be handed all of it.
+// The chosen customer, if there is one, could be handed all of it. A message whose customer was
+// read with U+FFFD could be somebody else's, since the gateway may have written any half of an
+// emoji.
 spec fn is_discreet(written: Audit, customer: CustomerName?) -> Bool {
   if customer is some(name) {
     written.carrier_notes is none and every finding in written.findings {
       finding.customer.bytes == system.raw_name_bytes(name)
+        and not finding.customer.bytes.contains("\u{fffd}")
     }
   }
 }

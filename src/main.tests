@@ -1209,6 +1209,36 @@ test "a name with U+FFFD is refused before either file is read, and one with a w
   })
 }
 
+// Every unit is escaped, so two of these names are the same exactly if they're spelled alike.
+table NameUnit          | escape: Str {
+  letter                | `\u0061`
+  high_half             | `\ud83d`
+  other_high_half       | `\ud83c`
+  low_half              | `\ude00`
+  replacement_character | `\ufffd`
+}
+
+type DrawnName = List<NameUnit> where 1 <= it.size <= 2
+type DrawnNames = List<DrawnName> where 1 <= it.size <= 6
+
+test "however names are spelled, a report has one customer's messages, or is refused" (
+  names: DrawnNames,
+) {
+  spellings = names.map(name => name.map(unit => unit.escape).join(""))
+  quoted = "\"{spellings[0]}\""
+  gateway_spells(spellings)
+  with_servers(() => {
+    // The name is typed as the whole report would show it.
+    run = run_day("--json --customer {json.decode<Text>(quoted)}")
+    if json.has_lone_surrogate(quoted) or names[0].has(:replacement_character) {
+      expect run is CommandResult { exit_code: 2, stdout: "", .. }
+    } else {
+      own = List.filled_by(names.size, i => i).filter(i => names[i] == names[0])
+      expect outcomes(run.stdout) == own.map(i => "m{i} unresolved")
+    }
+  })
+}
+
 type DrawnCustomer = duka | duka_kuu | shule_ya_msingi
 type DrawnEnding = nothing | quote | ellipsis | emoji
 
