@@ -79,6 +79,9 @@ options.
 - NAME must equal a message's `customer`, code point for code point. A name with no messages in the
   chosen days gets the tables of a quiet day, and exit 0, so a misspelled one does too. An empty name is
   refused with exit 2.
+- Half an emoji, such as a lone `\ud83d`, is read as U+FFFD, and doesn't stop a run. So the whole report
+  may join names that differ only there in one row. A NAME that contains U+FFFD is refused with exit 2,
+  since it could show several customers' messages.
 - Every row and total covers only that customer, and each message has the outcome that it has in the
   whole report. Everybody's messages are still read, since any of them may be a rival for a receipt.
 - What's between us and the carrier is left out. The text has no table of status words and no closing
@@ -198,6 +201,8 @@ Proved of one customer's report:
   has in the whole report.
 - It's written from no other customer's message, no unused receipt and no status word. This doesn't
   cover errors, which go to standard error and may give the `id` of another customer's message.
+- It has no message whose customer's name was read with U+FFFD. That the other names are kept apart as
+  they're decoded is only tested.
 - Without `--customer`, nothing is left out.
 
 Proved of a run:
@@ -219,7 +224,7 @@ Only tested:
 - Putting times and cursors in a request, joining the pages, the limit on empty pages, and retries.
 - That a receipt which is listed twice counts twice among the unused receipts and the status words.
 - The order of the costly characters and of the rows of advice, and the "(all)" rows of advice.
-- Reading NAME from the command line, and refusing an empty one.
+- Reading NAME from the command line, and refusing one that's empty or contains U+FFFD.
 - Taking the replacements file apart into its entries, and the errors for a bad one.
 - Looking up which table a replacement's characters are in. The proofs of the advice trust that.
 - That tables/gsm.json is GSM's alphabet, and what tables/gsm-replacements.json lists.

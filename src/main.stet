@@ -22,7 +22,10 @@ import ./summary
 import ./text_report
 import ./wording { Tables, TablesFile }
 
-type CustomerName = Text where not it.is_empty(), "can't be empty"
+type CustomerName = Text
+  where not it.is_empty(), "can't be empty",
+    not system.raw_name_bytes(it).contains("\u{fffd}"),
+    "can't contain U+FFFD, which may stand for several customers' names"
 
 // Reports which text messages arrived whole, and what their wording added to the bill.
 data Options {

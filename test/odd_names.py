@@ -21,3 +21,7 @@ for name, ids in [("duka\U0010feff".encode(), ["m1"]), (b"duka\xff", [])]:
     run = run_with_servers(command + ["--customer", name], day["messages"], day["receipts"],
                            stdout=subprocess.PIPE, check=True)
     assert [message["id"] for message in json.loads(run.stdout)["messages"]] == ids, name
+
+run = run_with_servers(command + ["--customer", "duka\ufffd".encode()], day["messages"], day["receipts"],
+                       capture_output=True)
+assert (run.returncode, run.stdout) == (2, b"") and b"U+FFFD" in run.stderr, run
