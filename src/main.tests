@@ -1288,3 +1288,44 @@ test "a customer's report is the whole report of a day without the others, less 
     expect document == CommandResult { stdout: members + "}\n" }
   })
 }
+
+// ## Parts that were never sent
+
+test "messages with parts that were never sent have a table, straight after the overcharges" {
+  var twice = sent("m2", letters(200), 11h, ["b1", "b2"])
+  twice.parts[1].number = 1
+  Peers.messages = [
+    Message { ..sent("m1", letters(400), 10h, ["a1", "a2", "a3"]), parts: [] },
+    twice,
+    sent("m3", letters(100) + "’", 12h, ["c1"], customer: "shule"),
+    sent("m4", "Habari", 13h, ["d1"]),
+  ]
+  Peers.receipts = [receipt("c1", 12h)]
+  with_servers(() => {
+    report = run_day().stdout
+    expect rows(report).contains("(all) 4 0 0 0 4 5.6000 0.0000 ")
+    expect report.contains("""
+      Overcharges: none
+
+      Messages with parts that were never sent
+      Customer  Message  Parts billed  Parts expected  Parts sent
+      duka      m1                  3               3           0
+      duka      m2                  2               2           1
+      shule     m3                  1               2           1
+
+      Characters that cost extra
+      """)
+
+    expect run_day("--customer shule").stdout.contains("""
+      Messages with parts that were never sent
+      Customer  Message  Parts billed  Parts expected  Parts sent
+      shule     m3                  1               2           1
+
+      Characters that cost extra
+      """)
+
+    Peers.messages = [Peers.messages[3]]
+    expect run_day().stdout.contains("Overcharges: none\n\nCharacters that cost extra")
+    expect not run_day().stdout.contains("never sent")
+  })
+}
