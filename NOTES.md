@@ -22,6 +22,7 @@ None.
 13. A customer's report says of each message just what the whole report says. Other customers' parts
     are still rivals for a receipt, so that rule 3 holds.
 14. One try's failure never undoes a delivery that could be about another, unfailed try of that part.
+15. The text report names every reported message that has a part which was never sent.
 
 ## Other rules that a user would notice
 - A message belongs to the day on which the gateway accepted it, however late its parts went out. An

@@ -51,6 +51,11 @@ file or replacements file, and 3 if the output was lost.
   part, it's used only if it says "delivered". It then goes to the last of them that has no failure of
   its own, which is one that fits that try alone. If they all have one, it goes to the last.
 - **Overcharge** is the price of the parts that were billed but not needed.
+- **Messages with parts that were never sent** is a table of the text report that follows Overcharges,
+  and is only there if it has rows. These parts were never handed to the carrier, so ask the gateway
+  about them. **Parts expected** have to arrive, and **Parts sent** have had a try, however many. A
+  message has a row if fewer were sent than expected. That changes no outcome or amount, since the
+  gateway may still send the rest.
 - **Wording** is the price of the parts that were billed and needed, but that a text of as many basic
   characters wouldn't need. A message with two costly characters is listed in full under both.
 - **Status words that weren't understood** is a table that's only there if there are any. Such a word
@@ -186,6 +191,8 @@ call for, whichever are more:
 - A message is whole, partial, failed or unresolved as defined above, by its own parts. It's never
   whole without a delivery receipt for each part. So one that was sent in too few parts is never whole,
   even if all of those arrived.
+- The parts that are counted as sent fall short of those expected exactly when one has no try. That
+  the text report then names the message, with the right count, is only tested.
 - The parts that are counted as arrived never outnumber the delivery receipts that were read.
 - A message is always whole if each part has a delivery receipt that fits no other part, and fits a try
   with no failure of its own. So another try's failure never undoes that delivery.

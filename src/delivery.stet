@@ -92,9 +92,30 @@ pub fn count_arrived(attempts: [Attempt], part_count: Size) -> Size {
   arrived
 }
 
+fn was_sent(attempts: [Attempt], number: Int) -> Bool {
+  attempts.any(attempt => attempt.number == number)
+}
+
+// A part that was tried twice counts once, so it can't stand in for one that never was.
+pub fn count_sent(attempts: [Attempt], part_count: Size) -> Size {
+  claim result <= part_count
+  claim (result == part_count) == every number in 1..=part_count {
+    any attempt in attempts { attempt.number == number }
+  }
+
+  var sent = 0
+  for number in 1..part_count + 1 {
+    invariant (sent == number - 1) == every n in 1..number { was_sent(attempts, n) }
+
+    if was_sent(attempts, number) { sent += 1 }
+  }
+
+  sent
+}
+
 // A part that was never submitted isn't lost, since the gateway may still send it.
 fn is_lost(attempts: [Attempt], number: Int) -> Bool {
-  attempts.any(attempt => attempt.number == number)
+  was_sent(attempts, number)
     and attempts.all(attempt => attempt.number != number or attempt.state == :failed)
 }
 

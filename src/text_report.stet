@@ -2,6 +2,7 @@
 // `unicode.format_table`, which makes it safe to show in a terminal.
 import unicode { Align }
 import ./audit { Audit, CarrierNotes, Finding, UnknownStatus }
+import ./delivery
 import ./savings { Tally }
 import ./summary { Customer, Totals }
 
@@ -53,6 +54,30 @@ fn overcharges(findings: [Finding]) -> Text {
   section(
     "Overcharges",
     ["Customer", "Message", "Parts billed", "Parts needed", "Overcharge"],
+    2,
+    rows,
+  )
+}
+
+fn unsent_parts(findings: [Finding]) -> Text? {
+  var rows = List<Row>()
+  for finding in findings {
+    sent = delivery.count_sent(finding.attempts, finding.expected_parts)
+    if sent < finding.expected_parts {
+      rows.push([
+        finding.customer,
+        finding.id,
+        "{finding.billed_parts}",
+        "{finding.expected_parts}",
+        "{sent}",
+      ])
+    }
+  }
+
+  if rows.is_empty() { return none }
+  section(
+    "Messages with parts that were never sent",
+    ["Customer", "Message", "Parts billed", "Parts expected", "Parts sent"],
     2,
     rows,
   )
@@ -129,8 +154,9 @@ pub fn write(report: Audit, lists_messages: Bool) -> Text {
   var sections: List<Text> = [
     deliveries(customers, summary.totals(report.findings)),
     overcharges(report.findings),
-    costly_characters(customers),
   ]
+  if unsent_parts(report.findings) is some(unsent) { sections.push(unsent) }
+  sections.push(costly_characters(customers))
   if report.replacements is not none {
     sections.push(
       advice(

@@ -1,5 +1,5 @@
 import ./billing { Charges }
-import ./delivery { Outcome }
+import ./delivery { Attempt, Outcome }
 import ./samples {
   audit_day, receipt, sample_messages, sample_receipts, sample_replacements, sent, strange_receipt,
 }
@@ -60,6 +60,20 @@ test "each of a message's numbers is in its own column, however small its overch
   expect has_row(text, "duka m1 7 4 0.0003")
   expect has_row(text, "duka U+0169 ũ 1 0.0001")
   expect has_row(text, "duka m1 partial unicode 2/6 0.0001")
+}
+
+test "the parts that were never sent come between the overcharges and the costly characters" {
+  attempts = [1, 3, 5, 3].map(number => Attempt { number, state: :failed })
+  report = Audit { findings: [Finding { ..finding_with(:unresolved), attempts }] }
+  expect write(report, lists_messages: false).contains("""
+    duka      m1                  7             4      0.0003
+
+    Messages with parts that were never sent
+    Customer  Message  Parts billed  Parts expected  Parts sent
+    duka      m1                  7               6           3
+
+    Characters that cost extra
+    """)
 }
 
 test "each total is in its own column" {
