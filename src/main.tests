@@ -20,11 +20,15 @@ with scenarios
 // A message that's sent while the command runs, once the servers have answered so many calls.
 data Latecomer { after_calls: Int, message: Message, receipt: Receipt }
 
+// A call that's answered with 429, and no Retry-After, for so long from its first try.
+data RateLimit { lasts: Duration, delay_ms: Int = 0, tries: List<Moment> = [] }
+
 shared type Servers {
   messages: List<Message>,
   receipts: List<Receipt>,
   scripts: Map<Text, List<Text>> = Map(),  // what a server says before it turns to its records
   latecomer: Latecomer? = none,
+  limits: Map<Int, RateLimit> = Map(),  // by how many calls were answered before
   calls: Int = 0,
   asked: List<Period> = [],
 }
@@ -65,6 +69,13 @@ Servers is Peers {
   fn respond(edit self, request: PeerRequest) -> FakeResponse {
     // Neither server ever sees the other's token.
     expect request.header("authorization") == "Bearer {request.peer}-token"
+
+    if edit @limits.get(@calls) is some(limit) {
+      limit.tries.push(request.at)
+      if request.at - limit.tries[0] < limit.lasts {
+        return FakeResponse { status: 429, delay_ms: limit.delay_ms }
+      }
+    }
 
     if @latecomer is some(late) and late.after_calls == @calls {
       @messages.push(late.message)
@@ -324,6 +335,37 @@ test "a report that can't be written ends with 3" {
     process.close_output()
     expect process.wait_for_exit(1m) == 3
   })
+}
+
+// ## Rate limits
+
+test "a rate limit is waited out, each time that it's reached" {
+  Peers.messages = List.filled_by(4 * page_size, i => sent("m{i}", "Habari", 10h, ["{i}"]))
+  Peers.receipts = [receipt("7", 10h)]
+
+  // The carrier's one page comes first, so these are the gateway's second and fourth.
+  Peers.limits = Map.of_pairs([(2, RateLimit { lasts: 60s }), (4, RateLimit { lasts: 60s })])
+  with_servers(() => {
+    expect run_day() == CommandResult {
+      stdout: text_report.write(audit_day(Peers.messages, Peers.receipts), lists_messages: false),
+    }
+
+    expect Peers.limits.all((_, limit) => limit.tries.size > 1)
+  })
+}
+
+// The run ends with no report, and gives the call that's limited for ever a fair trial first.
+fn expect_to_give_up(call: Int) {
+  expect_stop(run_day(), ["429"])
+  limit = Peers.limits.get(call) else panic("that call has a limit")
+  expect limit.tries[limit.tries.size - 1] - limit.tries[0] >= 90s
+  expect Clock.now() - limit.tries[0] <= 3m
+  expect limit.tries.size <= 20
+}
+
+test "a rate limit that never ends is given up on" {
+  Peers.limits[0] = RateLimit { lasts: 1000h }
+  with_servers(() => expect_to_give_up(0))
 }
 
 // ## Where a list ends
