@@ -124,3 +124,59 @@ test "a page is asked for as JSON" {
   expect read<Int>(edit http) == [7]
   expect http.sent[0].header("accept") == "application/json"
 }
+
+type Setback = rate_limit | asked_to_wait | unreadable_wait | unavailable | timed_out
+
+fn reply_for(setback: Setback) -> web.SendResult {
+  match setback {
+    :rate_limit => web.reply(429)
+    :asked_to_wait => web.reply(429, headers: [("Retry-After", "3")])
+    :unreadable_wait => web.reply(429, headers: [("retry-after", "soon")])
+    :unavailable => web.reply(503)
+    :timed_out => :timed_out
+  }
+}
+
+// Reads one page with retries, after these answers. Returns whether it came, and the count of
+// tries.
+fn read_after(answers: List<web.SendResult>) -> (Bool, Int) {
+  var http = web.FakeHttp { replies: answers + [web.reply(200, `{"items":[7],"next":null}`)] }
+  api = with_retries(web.Client { site: web.site("https://server.example") })
+  day = Period { start: midnight(), end: midnight() + 24h }
+  items: List<Int>? = with Http = edit http {
+    read_all<Int>(api, "/items", day) catch _ { none }
+  }
+
+  (items == [7], http.sent.size)
+}
+
+type Setbacks = List<Setback> where it.size <= 9
+
+test "a call ends at its fourth failure, not counting a 429 with no Retry-After" (
+  setbacks: Setbacks,
+) {
+  counted = List.filled_by(setbacks.size, i => i).filter(i => setbacks[i] != :rate_limit)
+  expected = if counted.get(3) is some(fourth) {
+    (false, fourth + 1)
+  } else {
+    (true, setbacks.size + 1)
+  }
+
+  expect read_after(setbacks.map(reply_for)) == expected
+}
+
+test "other failures among a rate limit's answers don't give a call more than 20 tries" (
+  others: List<(u8, Setback)>,
+) {
+  var setbacks = List.filled(30, Setback.rate_limit)
+  for (at, setback) in others { setbacks[at % 20] = setback }
+  (has_come, tries) = read_after(setbacks.map(reply_for))
+  expect not has_come and tries <= 20
+}
+
+test "a Retry-After is obeyed, unless it asks for many minutes" {
+  started = Clock.now()
+  expect read_after([web.reply(429, headers: [("retry-after", "100")])]) == (true, 2)
+  expect Clock.now() - started >= 100s
+  expect read_after([web.reply(429, headers: [("retry-after", "600")])]) == (false, 1)
+}

@@ -368,6 +368,30 @@ test "a rate limit that never ends is given up on" {
   with_servers(() => expect_to_give_up(0))
 }
 
+type LimitSeconds = Int where 0 <= it <= 90
+type AnswerMs = Int where 0 <= it <= 29_000
+type DrawnLimits = List<(LimitSeconds, AnswerMs)> where it.size <= 5
+
+test "any calls may wait up to 90 s, and one that's limited for ever still gets its time" (
+  drawn: DrawnLimits,
+  endless: AnswerMs?,
+) {
+  // The sample day has three pages of receipts and two of messages.
+  for call, (seconds, delay_ms) in drawn {
+    Peers.limits[call] = RateLimit { lasts: 1s * seconds, delay_ms }
+  }
+
+  with_servers(() => {
+    if endless is some(delay_ms) {
+      call = min(drawn.size, 4)
+      Peers.limits[call] = RateLimit { lasts: 1000h, delay_ms }
+      expect_to_give_up(call)
+    } else {
+      expect run_day() == CommandResult { stdout: sample_report() }
+    }
+  })
+}
+
 // ## Where a list ends
 
 test "a page with no next stops the run" {
