@@ -66,3 +66,7 @@ None.
 - A call is tried up to four times, for 30 s each. It gets fewer if the server asks for a wait of
   minutes, or has been failing most calls for a while. A page that's cut off and gave no length isn't
   asked for again.
+- A 429 with no `Retry-After` isn't one of those four tries. The call is made again after 1, 2, 4 and 8 s,
+  and then every 10 s, until a try is refused that began 100 s or more after the first that was. Any
+  other failure in between is treated as usual, and so can take the call past three minutes. A
+  `Retry-After` that can't be read still counts as one. A 429 whose gzip is damaged stops the run.

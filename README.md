@@ -140,6 +140,10 @@ A page with no `next` stops the run. So does a cursor that comes round again, an
 page in a row unless it ends the list. The servers give no totals, so a list that ends properly is
 trusted to be complete.
 
+A call that's answered with 429 and no `Retry-After` is tried again for at least 90 s, however many
+earlier calls had to wait. If that's still the answer, the run ends with 1 and no report, within three
+minutes and 20 tries.
+
 One bad record stops the run, even if it's beside the chosen days. The error gives the record's `id`,
 if that's a string, and the field that's wrong.
 
@@ -224,11 +228,13 @@ Proved of a run:
   and meaning. One with a word that we don't know is interim, so it settles nothing and undoes nothing.
 - A report is printed only after every list was read to a page whose `next` is null, with no page
   that failed. It's written from the audit of those lists, with the chosen days and tolerance.
+- Waiting out a rate limit changes no answer but a 429.
 
 Only tested:
 - That a run succeeds when the servers answer well, and its exit code and error when they don't.
 - That the days between the chosen ones and a distant part aren't read.
-- Putting times and cursors in a request, joining the pages, the limit on empty pages, and retries.
+- Putting times and cursors in a request, joining the pages, the limit on empty pages, retries,
+  and waiting out a rate limit.
 - That a receipt which is listed twice counts twice among the unused receipts and the status words.
 - The order of the costly characters and of the rows of advice, and the "(all)" rows of advice.
 - Reading NAME from the command line, and refusing one that's empty or contains U+FFFD.

@@ -3,6 +3,7 @@ import error
 import json { Json, RawJson }
 import system
 import web
+import ./patience { Patience }
 import ./period { Period }
 
 // `next` is none if it's missing, and some(none) if it's null.
@@ -11,7 +12,8 @@ Page<T: Json> is Json
 
 const max_empty_pages = 100  // in a row
 
-// Reading changes nothing, so a call that fails can simply be made again.
+// Reading changes nothing, so a call that fails can simply be made again. A 429 with no Retry-After
+// is left to `Patience`.
 pub fn with_retries(api: web.Client) -> web.Client {
   retry = web.Retry { first_delay: 1s, statuses: [429, 500, 502, 503, 504] }
   web.Client { ..api, timeout: 30s, retry }
@@ -27,11 +29,13 @@ fn read_page<T: Json + Owned>(api: web.Client, url: Url) -> Page<T> {
     any web.Response.parse_json<Page<T>>(_) returned page { identical(page, result) }
   }
 
-  response = api.request(url, web.Request {
-    headers: [("accept", "application/json")],
-    decompress: true,
-    allow_close_delimited: true,
-  })
+  response = with web.Http = Patience.new() {
+    api.request(url, web.Request {
+      headers: [("accept", "application/json")],
+      decompress: true,
+      allow_close_delimited: true,
+    })
+  }
 
   response.parse_json<Page<T>>() catch e { fail bad_record<T>(response.body) else e }
 }

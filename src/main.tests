@@ -2,7 +2,7 @@
 import json
 import server/scenarios {
   Behavior, CommandResult, FakeResponse, PeerRequest, Peers, checkpoint, peer_address, run_command,
-  set_peer, set_peer_behavior, start_command, write_file,
+  set_peer_behavior, start_command, write_file,
 }
 import ./delivery { Status }
 import ./matching { Receipt }
@@ -259,7 +259,12 @@ test "whatever fails, it prints the whole report or none of it" {
 test "a server that keeps failing is tried four times, and named" {
   with_servers(() => {
     name = each("gateway", "carrier")
-    set_peer(name, :status(each(429, 500, 502, 503, 504)))
+    status = each(429, 500, 502, 503, 504)
+    set_peer_behavior(name, Behavior {
+      response: :status(status),
+      headers: if status == 429 { [("retry-after", each("0", "1"))] } else { [] },
+    })
+
     since = checkpoint()
     run = run_day()
     expect run.exit_code == 1
