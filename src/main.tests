@@ -1045,10 +1045,31 @@ test "deleting can save more than the wording cost, but never leaves nothing" {
   })
 }
 
+const ready_replacements: [u8] = embed "../tables/gsm-replacements.json"
+
+test "a row of the text shows five characters with no replacement, and the JSON has them all" {
+  Peers.messages = [
+    worded("m1", letters(100) + "一丁丂七丄"),
+    worded("m2", letters(100) + "一丁丂七丄丅"),
+  ]
+  with_servers(() => {
+    file = ready_replacements.utf8_lossy()
+    expect rows(advised(file: file)).contains("""
+      Characters that have no replacement
+      Customer Characters Messages Wording left
+      duka U+4E00 一, U+4E01 丁, U+4E02 丂, U+4E03 七, U+4E04 丄 1 0.8000
+      duka U+4E00 一, U+4E01 丁, U+4E02 丂, U+4E03 七, U+4E04 丄 and 1 more 1 0.8000
+      (all) 2 1.6000
+      """)
+
+    duka = json.parse(advised("--json", file)).at("customers").items().list()[0]
+    expect duka.at("unreplaced").items().map(row => row.at("characters").items().count()) == [5, 6]
+  })
+}
+
 // ## One customer's report
 
 const demo_day: [u8] = embed "../demo/day.json"
-const ready_replacements: [u8] = embed "../tables/gsm-replacements.json"
 
 fn with_demo_day(scene: fn()) {
   day = json.parse(demo_day)
