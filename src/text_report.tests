@@ -1,5 +1,6 @@
 import ./billing { Charges }
 import ./delivery { Attempt, Outcome }
+import ./message { Message }
 import ./samples {
   audit_day, receipt, sample_messages, sample_receipts, sample_replacements, sent, strange_receipt,
 }
@@ -125,6 +126,38 @@ test "advice adds two tables after the costly characters, and changes nothing el
   plain = write(audit_day(sample_messages(), sample_receipts()), lists_messages: true)
   expect write(report, lists_messages: true)
     == plain.replace("\nMessages\n", "\n{tables}\n\nMessages\n")
+}
+
+type ScriptSize = Int where 1 <= it <= 600
+type DrawnScripts = List<ScriptSize> where 1 <= it.size <= 4
+
+test "however many characters have no replacement, each is shown or counted, and no line is long" (
+  sizes: DrawnScripts,
+) {
+  alphabet = List.filled_by(600, i => Char.of(u32(0x4e00 + i)) else panic("that's Chinese"))
+  messages = List.filled_by(sizes.size, i => {
+    text =
+      "a".repeat(100) + alphabet[..sizes[i]].reversed().map(character => "{character}").join("")
+    Message { ..sent("m{i}", text, 1h, ["{i}"], customer: "c{i}"), billed_parts: 20 }
+  })
+
+  report = write(audit_day(messages, [], sample_replacements()), lists_messages: false)
+  for line in report.lines() { expect line.char_count() <= 100 }
+
+  unreplaced = report.cut_text("no replacement\n").1 else panic("it has that table")
+  for i, size in sizes {
+    shown = alphabet[..min(size, 5)].map(describe).join(", ")
+    more: Text = if size > 5 { " and {size - 5} more" } else { "" }
+    expect unreplaced.lines()[i + 1].split_text("  ").filter(cell => not cell.is_blank())[1].trim()
+      == shown + more
+  }
+}
+
+test "the characters to replace together are all named, however many" {
+  message = sent("m1", "a".repeat(151) + "’“”…\u{200b}[]", 1h, ["1", "2", "3"])
+  text = write(audit_day([message], [], sample_replacements()), lists_messages: false)
+  named = "[]\u{200b}’“”…".char_list().map(describe).join(", ")
+  expect has_row(text, "duka {named} 1 1.6000")
 }
 
 test "a day with no messages has no advice, and says so" {
