@@ -123,7 +123,8 @@ the one with the fewest parts, and the earliest on a tie.
   parts. With no saving there's no advice. Deleting can save more than the Wording. A message counts in
   one row, for exactly the characters that are replaced in it.
 - **Wording left** is a message's Wording less its saving, if that's above zero and the message is blamed
-  for characters that the file lacks. It counts in the row for exactly those.
+  for characters that the file lacks. It counts in the row for exactly those. If they're more than five,
+  the text report shows the first five, and then "and N more". The JSON names them all.
 - A customer's largest amount comes first, and ties go by the lists of code points.
 - In the JSON, each customer gains those rows as `savings` and `unreplaced`, in the form
   `{"characters": ["’"], "messages": 2, "amount": 2.4000}`. Each message gains `rewording`, which is null

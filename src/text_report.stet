@@ -100,8 +100,19 @@ fn costly_characters(customers: [Customer]) -> Text {
   section("Characters that cost extra", ["Customer", "Character", "Messages", "Wording"], 2, rows)
 }
 
-fn tally_row(name: Str, tally: Tally) -> Row {
-  [name, tally.characters.map(describe).join(", "), "{tally.messages}", "{tally.amount}"]
+fn describe_all(characters: [Char]) -> Text { characters.map(describe).join(", ") }
+
+const max_characters_shown = 5
+
+// A text in another script may have hundreds, and every row is as wide as the widest.
+fn describe_first_few(characters: [Char]) -> Text {
+  shown = describe_all(characters.first_items(max_characters_shown))
+  more = characters.size - max_characters_shown
+  if more > 0 { "{shown} and {more} more" } else { shown }
+}
+
+fn tally_row(name: Str, characters: Str, tally: Tally) -> Row {
+  [name, characters, "{tally.messages}", "{tally.amount}"]
 }
 
 // A table of advice, with the rows that `tallies_of` gives for each customer, and then their total.
@@ -110,17 +121,18 @@ fn advice(
   headings: Row,
   customers: [Customer],
   tallies_of: fn(Customer) -> List<Tally>?,
+  describe_characters: fn([Char]) -> Text,
 ) -> Text {
   var rows = List<Row>(), all = Tally { characters: [], messages: 0, amount: 0 }
   for customer in customers {
     for tally in tallies_of(customer) else panic("advice was asked for") {
-      rows.push(tally_row(customer.name, tally))
+      rows.push(tally_row(customer.name, describe_characters(tally.characters), tally))
       all.messages += tally.messages
       all.amount += tally.amount
     }
   }
 
-  if not rows.is_empty() { rows.push(tally_row("(all)", all)) }
+  if not rows.is_empty() { rows.push(tally_row("(all)", "", all)) }
   section(title, headings, 2, rows)
 }
 
@@ -164,6 +176,7 @@ pub fn write(report: Audit, lists_messages: Bool) -> Text {
         ["Customer", "Replace together", "Messages", "Saving"],
         customers,
         customer => customer.savings,
+        describe_all,
       )
     )
     sections.push(
@@ -172,6 +185,7 @@ pub fn write(report: Audit, lists_messages: Bool) -> Text {
         ["Customer", "Characters", "Messages", "Wording left"],
         customers,
         customer => customer.unreplaced,
+        describe_first_few,
       )
     )
   }
