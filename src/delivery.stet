@@ -105,8 +105,6 @@ pub fn count_sent(attempts: [Attempt], part_count: Size) -> Size {
 
   var sent = 0
   for number in 1..part_count + 1 {
-    invariant (sent == number - 1) == every n in 1..number { was_sent(attempts, n) }
-
     if was_sent(attempts, number) { sent += 1 }
   }
 

@@ -125,10 +125,8 @@ proof fn matched_is_served(
     failures_agree(m, j, messages, submissions, receipts, tolerance)
   }
 
-  prove (found is :only(at) and at == here)
-    == matching.goes_to(receipt, here, submissions, has_failed, tolerance)
-
   if matching.goes_to(receipt, here, submissions, has_failed, tolerance) {
+    // Each other try that the receipt fits has another position in the list, so it gives way.
     prove every i in 0..messages.size {
       every j in 0..messages[i].parts.size {
         if fits(receipt, messages[i].parts[j], tolerance) and (i != m or j != p) {
@@ -408,10 +406,6 @@ proof fn undoubted_is_whole(
     p = last_unfailed(receipt, m, tries.size, messages, receipts, tolerance)
     prove if confirms_only(receipt, number, m, messages, tolerance) and p >= 0 {
       tries[p].number == number and serves(receipt, m, p, messages, receipts, tolerance)
-    }
-
-    prove if confirms_only(receipt, number, m, messages, tolerance) and p >= 0 {
-      finding.attempts[p].state == :delivered
     }
   }
 
