@@ -1,7 +1,9 @@
 # Notes
 
 ## Open questions about the spec
-None.
+- Should the three minutes for a rate limit also cut short a call's other failures? They don't now,
+  since those are to be treated as usual. So a call that gets 429s with no `Retry-After`, and also hangs
+  or is asked for a long wait, can take longer. It never gets more than 20 tries.
 
 ## Rules that must always hold
 1. A message counts as delivered only when every part does.
@@ -67,6 +69,5 @@ None.
   minutes, or has been failing most calls for a while. A page that's cut off and gave no length isn't
   asked for again.
 - A 429 with no `Retry-After` isn't one of those four tries. The call is made again after 1, 2, 4 and 8 s,
-  and then every 10 s, until a try is refused that began 100 s or more after the first that was. Any
-  other failure in between is treated as usual, and so can take the call past three minutes. A
+  and then every 10 s, until a try is refused that began 100 s or more after the first that was. A
   `Retry-After` that can't be read still counts as one. A 429 whose gzip is damaged stops the run.

@@ -142,7 +142,7 @@ page in a row unless it ends the list. The servers give no totals, so a list tha
 trusted to be complete.
 
 A call that's answered with 429 and no `Retry-After` is tried again for at least 90 s, however many
-earlier calls had to wait. If that's still the answer, the run ends with 1 and no report, within three
+earlier calls had to wait. If it gets no other answer, the run ends with 1 and no report, within three
 minutes and 20 tries.
 
 One bad record stops the run, even if it's beside the chosen days. The error gives the record's `id`,
@@ -229,7 +229,8 @@ Proved of a run:
   and meaning. One with a word that we don't know is interim, so it settles nothing and undoes nothing.
 - A report is printed only after every list was read to a page whose `next` is null, with no page
   that failed. It's written from the audit of those lists, with the chosen days and tolerance.
-- Waiting out a rate limit changes no answer but a 429.
+- Waiting out a rate limit makes up no page. It passes on the server's last answer as it came, except
+  that a 429 may be marked as final.
 
 Only tested:
 - That a run succeeds when the servers answer well, and its exit code and error when they don't.

@@ -18,9 +18,9 @@ pub fn Patience.new() -> Patience { Patience {} }
 
 pub Patience is web.Http {
   fn send(edit self, url: Url, via: web.Route, request: web.Request) -> web.Http.send {
-    // No page is made up. Any answer but a 429 is passed on as it came.
-    claim result is :ok(:response(web.Response { status: 429, .. }))
-      or (last web.Http.send returned answer and identical(answer, result))
+    // No page is made up. The last answer is passed on as it came, except that a 429 may be marked.
+    claim last web.Http.send returned answer
+      and (identical(answer, result) or (is_429(answer) and is_429(result)))
 
     loop {
       tried_at = Clock.monotonic()
@@ -55,6 +55,10 @@ pub Patience is web.Http {
     wait_until_sent,
     close_socket,
     wait_to_retry
+}
+
+spec fn is_429(answer: web.Http.send) -> Bool {
+  answer is :ok(:response(response)) and response.status == 429
 }
 
 // Tells the client not to go on to tries of its own.
