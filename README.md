@@ -158,6 +158,19 @@ if that's a string, and the field that's wrong.
   `EXPIRED`, `REJECTD` and `DELETED` mean failed. `ENROUTE`, `ACCEPTD` and `UNKNOWN` settle nothing,
   and nor does any string but these eight, spelled exactly.
 
+## Limits
+- A server on another machine needs HTTPS. A plain `http://` address works only on the same machine.
+- A clock that's off by more than the tolerance can confirm the wrong message, since a receipt may then
+  fit another part that has the same identifier.
+- A receipt that the carrier stops listing during a run is forgotten. If a day is read twice, only the
+  second reading of its receipts counts.
+- Names that differ only by a trailing space or an invisible character can look alike in the text
+  report, and a customer named "(all)" looks like the total. The JSON tells them apart.
+- Half an emoji is read as U+FFFD in the ids of messages and parts too, so two ids that differ only
+  there count as one.
+- Wording left isn't a promise of what a new replacement would save. The text may still be too long
+  once its other characters are replaced.
+
 ## What's proved, and what's tested
 The proofs start from the servers' records and the two files, once their JSON is decoded, and end at the
 report's figures. Decoding and printing are only tested. That includes the JSON's spelling and all of
