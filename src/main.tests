@@ -158,6 +158,67 @@ test "it reports on a day" {
   })
 }
 
+test "a report may have every table, and a customer's ends with its messages" {
+  Peers.messages = [
+    Message { ..sent("m1", letters(100) + "’", 10h, ["a1"]), part_count: 2, billed_parts: 3 },
+    sent("m2", letters(100) + "🎉", 10h, ["b1", "b2"]),
+  ]
+  Peers.receipts = [strange_receipt("a1", 10h, "BUFFRED"), receipt("b1", 10h), receipt("b2", 10h)]
+  for_customer = """
+    Deliveries and charges (KES)
+    Customer  Messages  Whole  Partial  Failed  Unresolved  Billed  Overcharge  Wording
+    duka             2      1        0       0           1  4.0000      0.8000   1.6000
+    (all)            2      1        0       0           1  4.0000      0.8000   1.6000
+
+    Overcharges
+    Customer  Message  Parts billed  Parts needed  Overcharge
+    duka      m1                  3             2      0.8000
+
+    Messages with parts that were never sent
+    Customer  Message  Parts billed  Parts expected  Parts sent
+    duka      m1                  3               2           1
+
+    Characters that cost extra
+    Customer  Character   Messages  Wording
+    duka      U+2019 ’           1   0.8000
+    duka      U+1F389 🎉         1   0.8000
+
+    What rewording would save
+    Customer  Replace together  Messages  Saving
+    duka      U+2019 ’                 1  0.8000
+    (all)                              1  0.8000
+
+    Characters that have no replacement
+    Customer  Characters  Messages  Wording left
+    duka      U+1F389 🎉         1        0.8000
+    (all)                        1        0.8000
+
+    Messages
+    Customer  Message  Outcome     Encoding  Arrived  Wording
+    duka      m1       unresolved  unicode       0/2   0.8000
+    duka      m2       whole       unicode       2/2   0.8000
+
+    """
+  about_carrier = """
+    Status words that weren't understood
+    Word     Receipts
+    BUFFRED         1
+
+    Receipts that fit no part: 0
+    Receipts that fit several parts or tries, and weren't used: 0
+
+    """
+  with_servers(() => {
+    write_file("ready.json", ready_replacements)
+    options = "--replacements ready.json --messages"
+    expect run_day(options) == CommandResult { stdout: "{for_customer}\n{about_carrier}" }
+
+    // The last name counts.
+    expect run_day("{options} --customer shule --customer duka")
+      == CommandResult { stdout: for_customer }
+  })
+}
+
 test "--through adds days" {
   with_servers(() => {
     expect run_command("2027-01-07 --tables gsm.json").stdout.contains("Overcharges: none")
@@ -891,6 +952,29 @@ test "a bad replacement is named by its code, before the servers' settings are l
     write_file("replacements.json", file)
     expect run_command("2027-01-08 --tables tables.json --replacements replacements.json")
       == CommandResult { exit_code: 2, stderr: "whole-text: {error}\n" }
+  })
+}
+
+test "the first fault in the options or the files is the one that's named" {
+  wide_parts = small_tables.replace(`"per_part": 67`, `"per_part": 71`)
+  no_extension = small_tables.replace(`"extension": "€[",`, "")
+  in_both = small_tables.replace(`"abEUR'. "`, `"abEUR'. ["`)
+  basic = `[{"from": "a", "to": "b"}]`
+  with_note = `[{"from": "’", "to": "'"}, {"from": "…", "to": "...", "note": "dots"}, {"from": "a", "to": "b"}]`
+  (tables, file, options, error) = each(
+    (wide_parts[..], basic, "", "per_part"),
+    (no_extension[..], basic, "", "extension"),
+    (in_both[..], basic, "--replacements replacements.json", "U+005B"),
+    (small_tables, with_note, "--replacements replacements.json", "U+2026"),
+    (small_tables, basic, "--replacements replacements.json --customer=-x", "U+0061"),
+    (small_tables, basic, "--customer duka --customer ''", "empty"),
+  )
+  with_servers(without: "GATEWAY_URL", () => {
+    write_file("tables.json", tables)
+    write_file("replacements.json", file)
+    run = run_command("2027-01-08 --tables tables.json {options}")
+    expect run is CommandResult { exit_code: 2, stdout: "", .. }
+    expect run.stderr.contains(error)
   })
 }
 
