@@ -91,7 +91,8 @@ pub spec fn goes_to(
     }
 }
 
-pub spec fn is_right(
+// The match is right, given which submissions have a failure of their own.
+spec fn is_right_given(
   found: Match,
   receipt: Receipt,
   submissions: [Submission],
@@ -112,6 +113,18 @@ pub spec fn is_right(
       }
     }
   }
+}
+
+// The match is right for this receipt, which is one of `receipts`.
+pub spec fn is_right(
+  found: Match,
+  receipt: Receipt,
+  submissions: [Submission],
+  receipts: [Receipt],
+  tolerance: Duration,
+) -> Bool {
+  has_failed = own_failures(receipts, submissions, tolerance)
+  is_right_given(found, receipt, submissions, has_failed, tolerance)
 }
 
 // Compares two positions by identifier, then by time, and then as they're listed.
@@ -163,7 +176,7 @@ fn find(
   tolerance: Tolerance,
 ) -> Match {
   proved require is_index(order, submissions), has_failed.size == submissions.size
-  claim is_right(result, receipt, submissions, has_failed, tolerance)
+  claim is_right_given(result, receipt, submissions, has_failed, tolerance)
 
   first = order.partition_point(at => side(submissions[at], receipt, tolerance) == :before)
   if first == order.size or side(submissions[order[first]], receipt, tolerance) == :after {
@@ -239,13 +252,7 @@ pub spec fn follows(
 pub fn attach(receipts: [Receipt], submissions: [Submission], tolerance: Tolerance) -> Matching {
   claim result.matches.size == receipts.size and result.states.size == submissions.size
   claim every i, receipt in receipts {
-    is_right(
-      result.matches[i],
-      receipt,
-      submissions,
-      own_failures(receipts, submissions, tolerance),
-      tolerance,
-    )
+    is_right(result.matches[i], receipt, submissions, receipts, tolerance)
   }
 
   claim every at, state in result.states {

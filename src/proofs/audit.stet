@@ -106,13 +106,7 @@ proof fn matched_is_served(
   tolerance: Duration,
 ) {
   require is_flattened(submissions, messages),
-    matching.is_right(
-      found,
-      receipt,
-      submissions,
-      matching.own_failures(receipts, submissions, tolerance),
-      tolerance,
-    )
+    matching.is_right(found, receipt, submissions, receipts, tolerance)
   require 0 <= m < messages.size, 0 <= p < messages[m].parts.size
   claim (found is :only(at) and at == offset(messages, m) + p)
     == serves(receipt, m, p, messages, receipts, tolerance)
@@ -165,13 +159,7 @@ proof fn settles(
 ) {
   require is_flattened(submissions, messages), matches.size == receipts.size
   require every i, receipt in receipts {
-    matching.is_right(
-      matches[i],
-      receipt,
-      submissions,
-      matching.own_failures(receipts, submissions, tolerance),
-      tolerance,
-    )
+    matching.is_right(matches[i], receipt, submissions, receipts, tolerance)
   }
 
   require 0 <= m < messages.size, 0 <= p < messages[m].parts.size
@@ -195,13 +183,7 @@ proof fn match_agrees(
   tolerance: Duration,
 ) {
   require is_flattened(submissions, messages),
-    matching.is_right(
-      found,
-      receipt,
-      submissions,
-      matching.own_failures(receipts, submissions, tolerance),
-      tolerance,
-    )
+    matching.is_right(found, receipt, submissions, receipts, tolerance)
   claim (found is :unknown) == not fits_a_part(receipt, messages, tolerance)
   claim (found is :only(_)) == serves_a_part(receipt, messages, receipts, tolerance)
 
@@ -263,13 +245,7 @@ proof fn own_match_agrees(
   tolerance: Duration,
 ) {
   require is_flattened(submissions, messages),
-    matching.is_right(
-      found,
-      receipt,
-      own,
-      matching.own_failures(receipts, own, tolerance),
-      tolerance,
-    )
+    matching.is_right(found, receipt, own, receipts, tolerance)
   require every submission in own {
     submissions.has(submission) and is_own(submission, period, messages)
   }
