@@ -1,3 +1,4 @@
+import ./billing { Charges }
 import ./samples { audit_day, midnight, receipt, sent, strange_receipt }
 
 test "each message gets its own parts' receipts" {

@@ -1,6 +1,7 @@
 // Writes the report for other programs. It has each of the report's messages and unused receipts.
 import json { Json }
-import ./audit { Audit, Finding, UnknownStatus }
+import ./audit { Audit, UnknownStatus }
+import ./judging { Finding }
 import ./matching { Receipt }
 import ./summary { Customer, Totals }
 

@@ -1,8 +1,8 @@
 // Adds up what rewording would save, and what it would leave. One character may save nothing by
 // itself, so a message counts in at most one row of each table, for its whole set of characters.
 import json { Json }
-import ./audit { Finding }
 import ./billing { Shillings }
+import ./judging { Finding }
 import ./replacements { Replacements }
 
 pub data Tally { characters: List<Char>, messages: Size, amount: Shillings }
@@ -59,10 +59,10 @@ fn saved_share(finding: Finding) -> Share? {
 
 fn unreplaced_share(finding: Finding, replacements: Replacements) -> Share? {
   claim (result is not none)
-    == (finding.charges.wording_cost > audit.promised(finding)
+    == (finding.charges.wording_cost > judging.promised(finding)
       and any c in finding.costly_characters { not replacements.has(c) })
   claim if result is some(share) {
-    share.amount == finding.charges.wording_cost - audit.promised(finding)
+    share.amount == finding.charges.wording_cost - judging.promised(finding)
       and share.characters.is_sorted()
       and is_permutation(
         share.characters,
@@ -81,7 +81,7 @@ fn unreplaced_share(finding: Finding, replacements: Replacements) -> Share? {
 pub spec fn are_savings(rows: [Tally], findings: [Finding]) -> Bool {
   opaque
   has_each_share(rows, findings.filter_map(saved_share))
-    and rows.sum(row => row.amount) == findings.sum(audit.promised)
+    and rows.sum(row => row.amount) == findings.sum(judging.promised)
 }
 
 pub spec fn are_unreplaced(rows: [Tally], findings: [Finding], replacements: Replacements) -> Bool {

@@ -1,8 +1,8 @@
 // Adds up the findings for each customer.
 import json { Json }
-import ./audit { Finding }
 import ./billing { Charges, Shillings }
 import ./delivery { Outcome }
+import ./judging { Finding }
 import ./replacements { Replacements }
 import ./savings { Tally }
 

@@ -1,8 +1,9 @@
 // Writes the report for people. Every name and word from a server goes through
 // `unicode.format_table`, which makes it safe to show in a terminal.
 import unicode { Align }
-import ./audit { Audit, CarrierNotes, Finding, UnknownStatus }
+import ./audit { Audit, CarrierNotes, UnknownStatus }
 import ./delivery
+import ./judging { Finding }
 import ./savings { Tally }
 import ./summary { Customer, Totals }
 
