@@ -1,9 +1,13 @@
 // Puts the rules together: what became of each message of a period, and what it cost.
-import ./delivery { State, Status }
+import ./delivery { State }
 import ./judging { Finding, describes, is_advised, judge, promised }
 import ./matching { Match, PartId, Receipt, Submission, Tolerance }
-import ./message { Message, SentPart }
+import ./message { Message }
 import ./period { Period }
+import ./receipt_rule {
+  fits, fits_a_part, fits_alone, gives_way, goes_to, goes_to_a_part, has_own_failure, has_receipt,
+  is_settled,
+}
 import ./replacements { Replacements }
 import ./wording { Tables }
 
@@ -25,104 +29,6 @@ pub data Audit {
   replacements: Replacements? = none,   // what the advice is based on, if any was asked for
 }
 
-spec fn fits(receipt: Receipt, sent: SentPart, tolerance: Duration) -> Bool {
-  receipt.carrier_id == sent.carrier_id
-    and (receipt.submitted_at.micros() - sent.submitted_at.micros()).abs() <= tolerance.micros()
-}
-
-spec fn fits_a_part(receipt: Receipt, messages: [Message], tolerance: Duration) -> Bool {
-  any m in 0..messages.size {
-    any p in 0..messages[m].parts.size { fits(receipt, messages[m].parts[p], tolerance) }
-  }
-}
-
-// The receipt fits `messages[m].parts[p]`, and no other try of any part.
-spec fn fits_alone(
-  receipt: Receipt,
-  m: Int,
-  p: Int,
-  messages: [Message],
-  tolerance: Duration,
-) -> Bool {
-  0 <= m < messages.size
-    and 0 <= p < messages[m].parts.size
-    and fits(receipt, messages[m].parts[p], tolerance)
-    and every i in 0..messages.size {
-      every j in 0..messages[i].parts.size {
-        if fits(receipt, messages[i].parts[j], tolerance) { i == m and j == p }
-      }
-    }
-}
-
-spec fn has_own_failure(
-  m: Int,
-  p: Int,
-  messages: [Message],
-  receipts: [Receipt],
-  tolerance: Duration,
-) -> Bool {
-  any receipt in receipts {
-    receipt.status == :failed and fits_alone(receipt, m, p, messages, tolerance)
-  }
-}
-
-// Tries `j` and `p` of `messages[m]` are of one part, and a delivery that fits both isn't for `j`.
-// If just one has failed, that one gives way. Otherwise the one that was submitted first does, or
-// else the one that's listed first.
-spec fn gives_way(
-  j: Int,
-  p: Int,
-  m: Int,
-  messages: [Message],
-  receipts: [Receipt],
-  tolerance: Duration,
-) -> Bool {
-  tries = messages[m].parts
-  has_failed = has_own_failure(m, j, messages, receipts, tolerance)
-  tries[j].number == tries[p].number
-    and if has_failed != has_own_failure(m, p, messages, receipts, tolerance) {
-      has_failed
-    } else {
-      tries[j].submitted_at <= tries[p].submitted_at
-        and (tries[j].submitted_at < tries[p].submitted_at or j < p)
-    }
-}
-
-// The receipt fits `messages[m].parts[p]`, and no other part of any message. Only one that says
-// "delivered" may fit other tries of that part too.
-spec fn serves(
-  receipt: Receipt,
-  m: Int,
-  p: Int,
-  messages: [Message],
-  receipts: [Receipt],
-  tolerance: Duration,
-) -> Bool {
-  0 <= m < messages.size
-    and 0 <= p < messages[m].parts.size
-    and fits(receipt, messages[m].parts[p], tolerance)
-    and every i in 0..messages.size {
-      every j in 0..messages[i].parts.size {
-        if fits(receipt, messages[i].parts[j], tolerance) and (i != m or j != p) {
-          receipt.status == :delivered
-            and i == m
-            and gives_way(j, p, m, messages, receipts, tolerance)
-        }
-      }
-    }
-}
-
-spec fn serves_a_part(
-  receipt: Receipt,
-  messages: [Message],
-  receipts: [Receipt],
-  tolerance: Duration,
-) -> Bool {
-  any m in 0..messages.size {
-    any p in 0..messages[m].parts.size { serves(receipt, m, p, messages, receipts, tolerance) }
-  }
-}
-
 // The period's receipts that fit no part.
 spec fn unknown(
   period: Period,
@@ -136,7 +42,7 @@ spec fn unknown(
   })
 }
 
-// The period's receipts that fit a part, but serve none.
+// The period's receipts that fit a part, but go to none.
 spec fn ambiguous(
   period: Period,
   receipts: [Receipt],
@@ -146,38 +52,8 @@ spec fn ambiguous(
   receipts.filter(receipt => {
     period.start <= receipt.submitted_at < period.end
       and fits_a_part(receipt, messages, tolerance)
-      and not serves_a_part(receipt, messages, receipts, tolerance)
+      and not goes_to_a_part(receipt, messages, receipts, tolerance)
   })
-}
-
-spec fn has_receipt(
-  status: Status,
-  m: Int,
-  p: Int,
-  messages: [Message],
-  receipts: [Receipt],
-  tolerance: Duration,
-) -> Bool {
-  any receipt in receipts {
-    receipt.status == status and serves(receipt, m, p, messages, receipts, tolerance)
-  }
-}
-
-// The state of `messages[m].parts[p]` is what the receipts that serve it say.
-spec fn is_settled(
-  state: State,
-  m: Int,
-  p: Int,
-  messages: [Message],
-  receipts: [Receipt],
-  tolerance: Duration,
-) -> Bool {
-  delivery.is_state(
-    state,
-    interim: has_receipt(:interim, m, p, messages, receipts, tolerance),
-    delivered: has_receipt(:delivered, m, p, messages, receipts, tolerance),
-    failed: has_receipt(:failed, m, p, messages, receipts, tolerance),
-  )
 }
 
 spec fn is_finding(
@@ -443,7 +319,7 @@ pub fn audit(
 
     states = matched.states[first..first + message.parts.size]
     prove every p, state in states { is_settled(state, m, p, messages, receipts, tolerance) } by {
-      settles(state, m, p, messages, submissions, receipts, matched.matches, tolerance)
+      states_agree(state, m, p, messages, submissions, receipts, matched.matches, tolerance)
     }
 
     first += message.parts.size

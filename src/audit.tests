@@ -1,4 +1,6 @@
 import ./billing { Charges }
+import ./delivery { Status }
+import ./message { SentPart }
 import ./samples { audit_day, midnight, receipt, sent, strange_receipt }
 
 test "each message gets its own parts' receipts" {

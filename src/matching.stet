@@ -1,5 +1,7 @@
 // Attaches receipts to the parts that they are about. The carrier reuses identifiers, so a receipt
 // also has to agree with its part on when that was submitted.
+//
+// receipt_rule.stet states this rule a second time, under the same names, and says why.
 import json { Json }
 import ./delivery { State, Status, is_state, state_after }
 
@@ -29,22 +31,22 @@ pub data Matching {
   states: List<State>,   // one for each submission
 }
 
-pub spec fn could_be_about(receipt: Receipt, submission: Submission, tolerance: Duration) -> Bool {
+pub spec fn fits(receipt: Receipt, submission: Submission, tolerance: Duration) -> Bool {
   receipt.carrier_id == submission.carrier_id
     and (receipt.submitted_at.micros() - submission.submitted_at.micros()).abs()
       <= tolerance.micros()
 }
 
-pub spec fn is_only_about(
+pub spec fn fits_alone(
   receipt: Receipt,
   at: Int,
   submissions: [Submission],
   tolerance: Duration,
 ) -> Bool {
   0 <= at < submissions.size
-    and could_be_about(receipt, submissions[at], tolerance)
+    and fits(receipt, submissions[at], tolerance)
     and every i, other in submissions {
-      if could_be_about(receipt, other, tolerance) { i == at }
+      if fits(receipt, other, tolerance) { i == at }
     }
 }
 
@@ -55,7 +57,7 @@ pub spec fn own_failures(
   tolerance: Duration,
 ) -> [Bool] {
   range_list(0, submissions.size).map(at => any receipt in receipts {
-    receipt.status == :failed and is_only_about(receipt, at, submissions, tolerance)
+    receipt.status == :failed and fits_alone(receipt, at, submissions, tolerance)
   })
 }
 
@@ -83,9 +85,9 @@ pub spec fn goes_to(
   tolerance: Duration,
 ) -> Bool {
   0 <= at < submissions.size
-    and could_be_about(receipt, submissions[at], tolerance)
+    and fits(receipt, submissions[at], tolerance)
     and every i, other in submissions {
-      if i != at and could_be_about(receipt, other, tolerance) {
+      if i != at and fits(receipt, other, tolerance) {
         receipt.status == :delivered and gives_way(i, at, submissions, has_failed)
       }
     }
@@ -101,14 +103,12 @@ spec fn is_right_given(
 ) -> Bool {
   match found {
     :only(at) => goes_to(receipt, at, submissions, has_failed, tolerance)
-    :unknown => every submission in submissions {
-      not could_be_about(receipt, submission, tolerance)
-    }
+    :unknown => every submission in submissions { not fits(receipt, submission, tolerance) }
     :ambiguous => any i in 0..submissions.size {
       any j in 0..submissions.size {
         i != j
-          and could_be_about(receipt, submissions[i], tolerance)
-          and could_be_about(receipt, submissions[j], tolerance)
+          and fits(receipt, submissions[i], tolerance)
+          and fits(receipt, submissions[j], tolerance)
           and (receipt.status != :delivered or submissions[i].part != submissions[j].part)
       }
     }
@@ -234,7 +234,7 @@ pub spec fn was_told(
 }
 
 // A submission's state depends only on what its own receipts said, and not on their order.
-pub spec fn follows(
+pub spec fn is_settled(
   state: State,
   at: Int,
   receipts: [Receipt],
@@ -256,7 +256,7 @@ pub fn attach(receipts: [Receipt], submissions: [Submission], tolerance: Toleran
   }
 
   claim every at, state in result.states {
-    follows(state, at, receipts, result.matches, receipts.size)
+    is_settled(state, at, receipts, result.matches, receipts.size)
   }
 
   // No receipt serves two parts, so there are enough to go round.
@@ -271,7 +271,7 @@ pub fn attach(receipts: [Receipt], submissions: [Submission], tolerance: Toleran
 
   var states = List.filled(submissions.size, State.no_receipt)
   for i, found in matches {
-    invariant every at, state in states { follows(state, at, receipts, matches, i) }
+    invariant every at, state in states { is_settled(state, at, receipts, matches, i) }
     invariant states.count(state => state == :delivered)
       <= receipts[..i].count(receipt => receipt.status == :delivered)
 

@@ -49,11 +49,11 @@ proof fn lone_fits_agree(
 ) {
   require is_flattened(submissions, messages)
   require 0 <= m < messages.size, 0 <= p < messages[m].parts.size
-  claim matching.is_only_about(receipt, offset(messages, m) + p, submissions, tolerance)
+  claim matching.fits_alone(receipt, offset(messages, m) + p, submissions, tolerance)
     == fits_alone(receipt, m, p, messages, tolerance)
 
   here = offset(messages, m) + p
-  if matching.is_only_about(receipt, here, submissions, tolerance) {
+  if matching.fits_alone(receipt, here, submissions, tolerance) {
     prove every i in 0..messages.size {
       every j in 0..messages[i].parts.size {
         if fits(receipt, messages[i].parts[j], tolerance) { i == m and j == p }
@@ -65,11 +65,11 @@ proof fn lone_fits_agree(
 
   if fits_alone(receipt, m, p, messages, tolerance) {
     prove every at in 0..submissions.size {
-      if matching.could_be_about(receipt, submissions[at], tolerance) { at == here }
+      if matching.fits(receipt, submissions[at], tolerance) { at == here }
     } by {
       i = owner(messages, at, messages.size)
       prove fits(receipt, messages[i].parts[at - offset(messages, i)], tolerance)
-        == matching.could_be_about(receipt, submissions[at], tolerance)
+        == matching.fits(receipt, submissions[at], tolerance)
     }
   }
 }
@@ -88,14 +88,14 @@ proof fn failures_agree(
     == has_own_failure(m, p, messages, receipts, tolerance)
 
   prove every receipt in receipts {
-    matching.is_only_about(receipt, offset(messages, m) + p, submissions, tolerance)
+    matching.fits_alone(receipt, offset(messages, m) + p, submissions, tolerance)
       == fits_alone(receipt, m, p, messages, tolerance)
   } by {
     lone_fits_agree(receipt, m, p, messages, submissions, tolerance)
   }
 }
 
-proof fn matched_is_served(
+proof fn destinations_agree(
   found: Match,
   receipt: Receipt,
   m: Int,
@@ -109,7 +109,7 @@ proof fn matched_is_served(
     matching.is_right(found, receipt, submissions, receipts, tolerance)
   require 0 <= m < messages.size, 0 <= p < messages[m].parts.size
   claim (found is :only(at) and at == offset(messages, m) + p)
-    == serves(receipt, m, p, messages, receipts, tolerance)
+    == goes_to(receipt, m, p, messages, receipts, tolerance)
 
   here = offset(messages, m) + p
   has_failed = matching.own_failures(receipts, submissions, tolerance)
@@ -134,20 +134,20 @@ proof fn matched_is_served(
     }
   }
 
-  if serves(receipt, m, p, messages, receipts, tolerance) {
+  if goes_to(receipt, m, p, messages, receipts, tolerance) {
     prove every at in 0..submissions.size {
-      if at != here and matching.could_be_about(receipt, submissions[at], tolerance) {
+      if at != here and matching.fits(receipt, submissions[at], tolerance) {
         receipt.status == :delivered and matching.gives_way(at, here, submissions, has_failed)
       }
     } by {
       i = owner(messages, at, messages.size)
       prove fits(receipt, messages[i].parts[at - offset(messages, i)], tolerance)
-        == matching.could_be_about(receipt, submissions[at], tolerance)
+        == matching.fits(receipt, submissions[at], tolerance)
     }
   }
 }
 
-proof fn settles(
+proof fn states_agree(
   state: State,
   m: Int,
   p: Int,
@@ -163,14 +163,14 @@ proof fn settles(
   }
 
   require 0 <= m < messages.size, 0 <= p < messages[m].parts.size
-  require matching.follows(state, offset(messages, m) + p, receipts, matches, receipts.size)
+  require matching.is_settled(state, offset(messages, m) + p, receipts, matches, receipts.size)
   claim is_settled(state, m, p, messages, receipts, tolerance)
 
   prove every i, receipt in receipts {
     (matches[i] is :only(at) and at == offset(messages, m) + p)
-      == serves(receipt, m, p, messages, receipts, tolerance)
+      == goes_to(receipt, m, p, messages, receipts, tolerance)
   } by {
-    matched_is_served(matches[i], receipt, m, p, messages, submissions, receipts, tolerance)
+    destinations_agree(matches[i], receipt, m, p, messages, submissions, receipts, tolerance)
   }
 }
 
@@ -185,15 +185,13 @@ proof fn match_agrees(
   require is_flattened(submissions, messages),
     matching.is_right(found, receipt, submissions, receipts, tolerance)
   claim (found is :unknown) == not fits_a_part(receipt, messages, tolerance)
-  claim (found is :only(_)) == serves_a_part(receipt, messages, receipts, tolerance)
+  claim (found is :only(_)) == goes_to_a_part(receipt, messages, receipts, tolerance)
 
   if found is :ambiguous {
-    prove any at in 0..submissions.size {
-      matching.could_be_about(receipt, submissions[at], tolerance)
-    }
+    prove any at in 0..submissions.size { matching.fits(receipt, submissions[at], tolerance) }
 
     prove every at in 0..submissions.size {
-      if matching.could_be_about(receipt, submissions[at], tolerance) {
+      if matching.fits(receipt, submissions[at], tolerance) {
         fits_a_part(receipt, messages, tolerance)
       }
     } by {
@@ -206,15 +204,15 @@ proof fn match_agrees(
 
   prove every m in 0..messages.size {
     every p in 0..messages[m].parts.size {
-      if serves(receipt, m, p, messages, receipts, tolerance) { found is :only(_) }
+      if goes_to(receipt, m, p, messages, receipts, tolerance) { found is :only(_) }
     }
   } by {
-    matched_is_served(found, receipt, m, p, messages, submissions, receipts, tolerance)
+    destinations_agree(found, receipt, m, p, messages, submissions, receipts, tolerance)
   }
 
   if found is :only(at) {
     m = owner(messages, at, messages.size)
-    matched_is_served(
+    destinations_agree(
       found,
       receipt,
       m,
@@ -257,7 +255,7 @@ proof fn own_match_agrees(
   claim (found is not :unknown) == fits_a_part_of(period, receipt, messages, tolerance)
 
   prove every at in 0..submissions.size {
-    if own.has(submissions[at]) and matching.could_be_about(receipt, submissions[at], tolerance) {
+    if own.has(submissions[at]) and matching.fits(receipt, submissions[at], tolerance) {
       fits_a_part_of(period, receipt, messages, tolerance)
     }
   } by {
@@ -381,7 +379,7 @@ proof fn undoubted_is_whole(
   } by {
     p = last_unfailed(receipt, m, tries.size, messages, receipts, tolerance)
     prove if confirms_only(receipt, number, m, messages, tolerance) and p >= 0 {
-      tries[p].number == number and serves(receipt, m, p, messages, receipts, tolerance)
+      tries[p].number == number and goes_to(receipt, m, p, messages, receipts, tolerance)
     }
   }
 
