@@ -1,12 +1,12 @@
 // Puts the rules together: what became of each message of a period, and what it cost.
-import ./delivery { State }
+import ./delivery
 import ./judging { Finding, describes, is_advised, judge, promised }
-import ./matching { Match, PartId, Receipt, Submission, Tolerance }
+import ./matching { Match, Receipt, Submission, Tolerance }
 import ./message { Message }
 import ./period { Period }
+import ./pooling { is_pool, offset, owner }
 import ./receipt_rule {
-  fits, fits_a_part, fits_alone, gives_way, goes_to, goes_to_a_part, has_own_failure, has_receipt,
-  is_settled,
+  fits, fits_a_part, goes_to, goes_to_a_part, has_own_failure, has_receipt, is_settled,
 }
 import ./replacements { Replacements }
 import ./wording { Tables }
@@ -123,20 +123,6 @@ spec fn accepted_in(period: Period, messages: [Message], count: Int) -> [Int] {
   range_list(0, count).filter(m => period.start <= messages[m].accepted_at < period.end)
 }
 
-fn submissions_of(messages: [Message]) -> List<Submission> {
-  claim is_flattened(result, messages)
-
-  var submissions = List<Submission>()
-  for m, message in messages {
-    submissions.append(message.parts.map(sent => {
-      part = PartId { message: m, number: sent.number }
-      Submission { part, carrier_id: sent.carrier_id, submitted_at: sent.submitted_at }
-    }))
-  }
-
-  submissions
-}
-
 spec fn fits_a_part_of(
   period: Period,
   receipt: Receipt,
@@ -196,7 +182,7 @@ fn unknown_statuses(
   receipts: [Receipt],
   tolerance: Tolerance,
 ) -> List<UnknownStatus> {
-  proved require is_flattened(submissions, messages)
+  proved require is_pool(submissions, messages)
   claim counts_each_word(result, period, messages, receipts, tolerance)
 
   strange = receipts.filter(receipt => receipt.unknown_word is not none)
@@ -300,7 +286,7 @@ pub fn audit(
     undoubted_is_whole(result.findings[k], m, messages, receipts, tables, tolerance)
   }
 
-  submissions = submissions_of(messages)
+  submissions = pooling.pool(messages)
   matched = matching.attach(receipts, submissions, tolerance)
 
   var report = Audit { replacements }, first = 0
@@ -319,7 +305,7 @@ pub fn audit(
 
     states = matched.states[first..first + message.parts.size]
     prove every p, state in states { is_settled(state, m, p, messages, receipts, tolerance) } by {
-      states_agree(state, m, p, messages, submissions, receipts, matched.matches, tolerance)
+      pooling.states_agree(state, m, p, messages, submissions, receipts, matched.matches, tolerance)
     }
 
     first += message.parts.size
@@ -332,7 +318,14 @@ pub fn audit(
 
   var notes = CarrierNotes {}
   for i, receipt in receipts {
-    proof match_agrees(matched.matches[i], receipt, messages, submissions, receipts, tolerance)
+    proof pooling.match_agrees(
+      matched.matches[i],
+      receipt,
+      messages,
+      submissions,
+      receipts,
+      tolerance,
+    )
     if not period.has(receipt.submitted_at) { continue }
     match matched.matches[i] {
       :only(_) => {}

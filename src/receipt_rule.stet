@@ -7,7 +7,7 @@
 // statement, which knows nothing of the pool, and the two are proved to agree. Don't define either
 // by the other. If the rule changes, change both.
 //
-//   Here             In matching.stet  The lemma that joins them
+//   Here             In matching.stet  The lemma in proofs/pooling.stet
 //   fits             fits              (none is needed)
 //   fits_alone       fits_alone        lone_fits_agree
 //   has_own_failure  own_failures      failures_agree
