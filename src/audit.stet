@@ -1,20 +1,18 @@
 // Puts the rules together: what became of each message of a period, and what it cost.
 import ./delivery
 import ./judging { Finding, describes, is_advised, judge, promised }
-import ./matching { Match, Receipt, Submission, Tolerance }
+import ./matching { Receipt, Tolerance }
 import ./message { Message }
 import ./period { Period }
-import ./pooling { is_pool, offset, owner }
+import ./pooling { offset }
 import ./receipt_rule {
   fits, fits_a_part, goes_to, goes_to_a_part, has_own_failure, has_receipt, is_settled,
 }
 import ./replacements { Replacements }
+import ./unknown_words { UnknownStatus, counts_each_word }
 import ./wording { Tables }
 
 part proofs/audit
-
-// A status word that wasn't understood, and how many receipts had it.
-pub data UnknownStatus { status: Text, receipts: Size }
 
 // What's between us and the carrier.
 pub data CarrierNotes {
@@ -121,110 +119,6 @@ spec fn is_beyond_doubt(
 // The positions of those of the first `count` messages that were accepted in the period.
 spec fn accepted_in(period: Period, messages: [Message], count: Int) -> [Int] {
   range_list(0, count).filter(m => period.start <= messages[m].accepted_at < period.end)
-}
-
-spec fn fits_a_part_of(
-  period: Period,
-  receipt: Receipt,
-  messages: [Message],
-  tolerance: Duration,
-) -> Bool {
-  opaque
-  any m in 0..messages.size {
-    period.start <= messages[m].accepted_at < period.end
-      and any p in 0..messages[m].parts.size { fits(receipt, messages[m].parts[p], tolerance) }
-  }
-}
-
-// How many receipts have this unknown word, and are dated in the period or fit a part of one of its
-// messages.
-spec fn count_word(
-  word: Text,
-  period: Period,
-  messages: [Message],
-  receipts: [Receipt],
-  tolerance: Duration,
-) -> Int {
-  receipts.count(receipt => {
-    receipt.unknown_word == word
-      and (period.start <= receipt.submitted_at < period.end
-        or fits_a_part_of(period, receipt, messages, tolerance))
-  })
-}
-
-// Each word that's counted has one entry, no other word has, and the entries are in order.
-spec fn counts_each_word(
-  entries: [UnknownStatus],
-  period: Period,
-  messages: [Message],
-  receipts: [Receipt],
-  tolerance: Duration,
-) -> Bool {
-  opaque
-  every entry in entries {
-    entry.receipts > 0
-      and entry.receipts == count_word(entry.status, period, messages, receipts, tolerance)
-  }
-    and every word: Text {
-      if count_word(word, period, messages, receipts, tolerance) > 0 {
-        any entry in entries { entry.status == word }
-      }
-    }
-    and every j in 0..entries.size {
-      every i in 0..j { entries[i].status < entries[j].status }
-    }
-}
-
-fn unknown_statuses(
-  period: Period,
-  messages: [Message],
-  submissions: [Submission],
-  receipts: [Receipt],
-  tolerance: Tolerance,
-) -> List<UnknownStatus> {
-  proved require is_pool(submissions, messages)
-  claim counts_each_word(result, period, messages, receipts, tolerance)
-
-  strange = receipts.filter(receipt => receipt.unknown_word is not none)
-  if strange.is_empty() { return [] }
-
-  // These are matched again without the other days' parts, since a receipt counts even if it fits
-  // one of those too.
-  own = submissions.filter(submission => period.has(messages[submission.part.message].accepted_at))
-  matches = matching.attach(strange, own, tolerance).matches
-
-  var counts = Map<Text, Size>()
-  for i, receipt in strange {
-    invariant every word: Text {
-      (counts.get(word) else 0) == count_word(word, period, messages, strange[..i], tolerance)
-    }
-
-    invariant every _, count in counts { count > 0 }
-
-    proof own_match_agrees(
-      matches[i],
-      receipt,
-      period,
-      messages,
-      submissions,
-      own,
-      strange,
-      tolerance,
-    )
-    is_ours = period.has(receipt.submitted_at) or matches[i] is not :unknown
-    if is_ours and receipt.unknown_word is some(word) { counts.get_or_insert(word, 0) += 1 }
-  }
-
-  prove every word: Text {
-    count_word(word, period, messages, strange, tolerance)
-      == count_word(word, period, messages, receipts, tolerance)
-  } by {
-    only_strange_receipts_count(word, period, messages, receipts, tolerance)
-  }
-
-  counts
-    .map((status, count) => UnknownStatus { status, receipts: count })
-    .sorted_by(entry => entry.status[..])
 }
 
 // Reports on the messages that were accepted in the period. The other messages take part in the
@@ -334,7 +228,8 @@ pub fn audit(
     }
   }
 
-  notes.unknown_statuses = unknown_statuses(period, messages, submissions, receipts, tolerance)
+  notes.unknown_statuses =
+    unknown_words.count_each(period, messages, submissions, receipts, tolerance)
   report.carrier_notes = notes
   report
 }

@@ -1,9 +1,10 @@
 // Writes the report for other programs. It has each of the report's messages and unused receipts.
 import json { Json }
-import ./audit { Audit, UnknownStatus }
+import ./audit { Audit }
 import ./judging { Finding }
 import ./matching { Receipt }
 import ./summary { Customer, Totals }
+import ./unknown_words { UnknownStatus }
 
 data Document {
   totals: Totals,

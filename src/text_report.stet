@@ -1,11 +1,12 @@
 // Writes the report for people. Every name and word from a server goes through
 // `unicode.format_table`, which makes it safe to show in a terminal.
 import unicode { Align }
-import ./audit { Audit, CarrierNotes, UnknownStatus }
+import ./audit { Audit, CarrierNotes }
 import ./delivery
 import ./judging { Finding }
 import ./savings { Tally }
 import ./summary { Customer, Totals }
+import ./unknown_words { UnknownStatus }
 
 type Row = List<Text>
 
