@@ -1,18 +1,15 @@
 // Puts the rules together: what became of each message of a period, and what it cost.
-import ./delivery
-import ./judging { Finding, describes, is_advised, judge, promised }
+import ./judging { Finding, is_advised, judge, promised }
 import ./matching { Receipt, Tolerance }
 import ./message { Message }
 import ./period { Period }
 import ./pooling { offset }
-import ./receipt_rule {
-  fits, fits_a_part, goes_to, goes_to_a_part, has_own_failure, has_receipt, is_settled,
-}
+import ./receipt_rule { is_settled }
 import ./replacements { Replacements }
 import ./unknown_words { UnknownStatus, counts_each_word }
 import ./wording { Tables }
 
-part proofs/audit
+part specs/audit, proofs/audit
 
 // What's between us and the carrier.
 pub data CarrierNotes {
@@ -25,100 +22,6 @@ pub data Audit {
   findings: List<Finding> = [],
   carrier_notes: CarrierNotes? = none,  // none in a customer's own report
   replacements: Replacements? = none,   // what the advice is based on, if any was asked for
-}
-
-// The period's receipts that fit no part.
-spec fn unknown(
-  period: Period,
-  receipts: [Receipt],
-  messages: [Message],
-  tolerance: Duration,
-) -> [Receipt] {
-  receipts.filter(receipt => {
-    period.start <= receipt.submitted_at < period.end
-      and not fits_a_part(receipt, messages, tolerance)
-  })
-}
-
-// The period's receipts that fit a part, but go to none.
-spec fn ambiguous(
-  period: Period,
-  receipts: [Receipt],
-  messages: [Message],
-  tolerance: Duration,
-) -> [Receipt] {
-  receipts.filter(receipt => {
-    period.start <= receipt.submitted_at < period.end
-      and fits_a_part(receipt, messages, tolerance)
-      and not goes_to_a_part(receipt, messages, receipts, tolerance)
-  })
-}
-
-spec fn is_finding(
-  finding: Finding,
-  m: Int,
-  messages: [Message],
-  receipts: [Receipt],
-  tables: Tables,
-  tolerance: Duration,
-) -> Bool {
-  opaque
-  0 <= m < messages.size
-    and describes(finding, messages[m], tables)
-    and every p, attempt in finding.attempts {
-      is_settled(attempt.state, m, p, messages, receipts, tolerance)
-    }
-}
-
-spec fn is_confirmed(
-  number: Int,
-  message: Message,
-  receipts: [Receipt],
-  tolerance: Duration,
-) -> Bool {
-  any sent in message.parts {
-    sent.number == number and any receipt in receipts {
-      receipt.status == :delivered and fits(receipt, sent, tolerance)
-    }
-  }
-}
-
-// The receipt says that this part of `messages[m]` was delivered, and can't mean any other.
-spec fn confirms_only(
-  receipt: Receipt,
-  number: Int,
-  m: Int,
-  messages: [Message],
-  tolerance: Duration,
-) -> Bool {
-  receipt.status == :delivered
-    and any sent in messages[m].parts { fits(receipt, sent, tolerance) }
-    and every i, message in messages {
-      every sent in message.parts {
-        if fits(receipt, sent, tolerance) { i == m and sent.number == number }
-      }
-    }
-}
-
-// The carrier confirmed this part, and could mean a try of it that isn't known to have failed.
-spec fn is_beyond_doubt(
-  number: Int,
-  m: Int,
-  messages: [Message],
-  receipts: [Receipt],
-  tolerance: Duration,
-) -> Bool {
-  any receipt in receipts {
-    confirms_only(receipt, number, m, messages, tolerance) and any p in 0..messages[m].parts.size {
-      fits(receipt, messages[m].parts[p], tolerance)
-        and not has_own_failure(m, p, messages, receipts, tolerance)
-    }
-  }
-}
-
-// The positions of those of the first `count` messages that were accepted in the period.
-spec fn accepted_in(period: Period, messages: [Message], count: Int) -> [Int] {
-  range_list(0, count).filter(m => period.start <= messages[m].accepted_at < period.end)
 }
 
 // Reports on the messages that were accepted in the period. The other messages take part in the
@@ -232,21 +135,4 @@ pub fn audit(
     unknown_words.count_each(period, messages, submissions, receipts, tolerance)
   report.carrier_notes = notes
   report
-}
-
-// `own` has each of the customer's findings, unchanged and in order, and nothing else that was
-// found.
-pub spec fn is_narrowed(own: Audit, whole: Audit, customer: [u8]) -> Bool {
-  own.findings == whole.findings.filter(finding => finding.customer.bytes == customer)
-    and own.carrier_notes is none
-    and identical(own.replacements, whole.replacements)
-}
-
-// Leaves only what's that customer's business. This comes after the audit, since everybody else's
-// parts are still rivals for the receipts.
-pub fn Audit.narrow_to(edit self, customer: [u8]) {
-  claim is_narrowed(self, old self, customer)
-
-  @findings.retain(finding => finding.customer.bytes == customer)
-  @carrier_notes = none
 }

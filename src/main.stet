@@ -16,6 +16,7 @@ import ./gathering
 import ./json_report
 import ./listing
 import ./matching { Tolerance }
+import ./narrowing
 import ./period
 import ./replacements { BadEntry, Replacements }
 import ./summary
@@ -75,7 +76,7 @@ fn read_replacements(file: Path, tables: Tables) -> Replacements {
 spec fn is_asked_for(written: Audit, report: Audit, customer: CustomerName?) -> Bool {
   match customer {
     none => written == report
-    some(name) => audit.is_narrowed(written, report, system.raw_name_bytes(name))
+    some(name) => narrowing.is_narrowed(written, report, system.raw_name_bytes(name))
   }
 }
 
@@ -154,7 +155,7 @@ fn run(options: Options) {
     audit.audit(days, records.messages, records.receipts, tables, options.tolerance, listed)
 
   // A few code points are escaped in an argument, so the name is compared as it was typed.
-  if options.customer is some(name) { report.narrow_to(system.raw_name_bytes(name)) }
+  if options.customer is some(name) { narrowing.narrow(edit report, system.raw_name_bytes(name)) }
 
   output = if options.json {
     json_report.write(report)

@@ -1,6 +1,9 @@
 // Lemmas for the audit's claims.
 part of audit
 
+import ../delivery
+import ../receipt_rule { goes_to, has_receipt }
+
 proof fn whole_is_confirmed(
   finding: Finding,
   m: Int,
