@@ -7,128 +7,14 @@ import server/scenarios {
 import ./delivery { Status }
 import ./matching { Receipt }
 import ./message { Message, SentPart }
-import ./period { Period }
 import ./samples {
   audit_day, gsm_json, midnight, receipt, replacements_json, sample_messages, sample_receipts, sent,
   strange_receipt,
 }
+import ./scenarios/command { expect_stop, json_member, run_day, sample_report, with_servers }
+import ./scenarios/servers { Latecomer, RateLimit, page_json, page_size, said }
 
-with scenarios
-
-// ## The fake servers
-
-// A message that's sent while the command runs, once the servers have answered so many calls.
-data Latecomer { after_calls: Int, message: Message, receipt: Receipt }
-
-// A call that's answered with 429, and no Retry-After, for so long from its first try.
-data RateLimit { lasts: Duration, delay_ms: Int = 0, tries: List<Moment> = [] }
-
-shared type Servers {
-  messages: List<Message>,
-  receipts: List<Receipt>,
-  scripts: Map<Text, List<Text>> = Map(),  // what a server says before it turns to its records
-  latecomer: Latecomer? = none,
-  limits: Map<Int, RateLimit> = Map(),  // by how many calls were answered before
-  calls: Int = 0,
-  asked: List<Period> = [],
-}
-
-const page_size = 3
-
-table carrier_word(status: Status) -> Str {
-  :interim   => "ENROUTE"
-  :delivered => "DELIVRD"
-  :failed    => "UNDELIV"
-}
-
-fn said(id: Str, word: Str, after: Duration = 10h) -> Text {
-  json.object().put("id", id).put("submitted_at", midnight() + after).put("status", word).finish()
-}
-
-fn receipt_json(listed: Receipt) -> Text {
-  word = listed.unknown_word else carrier_word(listed.status)
-  said(listed.carrier_id, word, listed.submitted_at - midnight())
-}
-
-fn page_json(items: [Text], next: Str? = none) -> Text {
-  cursor = if next is some(given) { json.quote(given) } else { "null" }
-  `{"items":[` + items.join(",") + `],"next":` + cursor + "}"
-}
-
-fn page(items: [Text], request: PeerRequest) -> FakeResponse {
-  first = (request.query.get("cursor") else "0").to_int() else panic("we made the cursor")
-  end = min(first + page_size, items.size)
-  FakeResponse { body: page_json(items[first..end], if end < items.size { "{end}" } else { none }) }
-}
-
-fn time_asked(request: PeerRequest, name: Str) -> Moment {
-  time.parse(request.query.get(name) else "") else panic("a request has both times, in RFC 3339")
-}
-
-Servers is Peers {
-  fn respond(edit self, request: PeerRequest) -> FakeResponse {
-    // Neither server ever sees the other's token.
-    expect request.header("authorization") == "Bearer {request.peer}-token"
-
-    if edit @limits.get(@calls) is some(limit) {
-      limit.tries.push(request.at)
-      if request.at - limit.tries[0] < limit.lasts {
-        return FakeResponse { status: 429, delay_ms: limit.delay_ms }
-      }
-    }
-
-    if @latecomer is some(late) and late.after_calls == @calls {
-      @messages.push(late.message)
-      @receipts.push(late.receipt)
-    }
-
-    @calls += 1
-    asked = Period { start: time_asked(request, "from"), end: time_asked(request, "to") }
-    @asked.push(asked)
-    if edit @scripts.get(request.peer) is some(script) and not script.is_empty() {
-      return FakeResponse { body: script.remove(0) }
-    }
-
-    match (request.peer[..], request.route) {
-      ("gateway", ["GET", "messages"]) => {
-        found = @messages.filter(message => {
-          asked.has(message.accepted_at)
-            or message.parts.any(each_part => asked.has(each_part.submitted_at))
-        })
-
-        page(found.map(message => json.encode(message)), request)
-      }
-      ("carrier", ["GET", "receipts"]) => {
-        page(@receipts.filter(listed => asked.has(listed.submitted_at)).map(receipt_json), request)
-      }
-      else => FakeResponse { status: 404 }
-    }
-  }
-}
-
-with Peers = Servers { messages: sample_messages(), receipts: sample_receipts() }
-
-fn with_servers(without: Str = "", scene: fn()) {
-  variables: [Str] = [
-    "GATEWAY_URL={peer_address("gateway")}",
-    "GATEWAY_TOKEN=gateway-token",
-    "CARRIER_URL={peer_address("carrier")}",
-    "CARRIER_TOKEN=carrier-token",
-  ]
-  settings = variables.filter(variable => variable.cut('=').0 != without)
-  scenarios.run(main, autostart: false, settings: settings, () => {
-    write_file("gsm.json", gsm_json)
-    scene()
-  })
-}
-
-fn run_day(options: Str = "") -> CommandResult {
-  run_command("2027-01-08 --tables gsm.json {options}")
-}
-
-fn sample_report(lists_messages: Bool = false) -> Text {
-  text_report.write(audit_day(sample_messages(), sample_receipts()), lists_messages)
-}
+with scenarios, Peers = servers.with_sample_day()
 
 fn m1() -> Message { sent("m1", "Habari", 10h, ["a1"]) }
 
@@ -137,14 +23,6 @@ fn m2() -> Message { sent("m2", "a".repeat(200), 10h, ["b1", "b2"]) }
 // The report's lines, with one space between their cells.
 fn rows(report: Str) -> Text {
   report.lines().map(line => line.words().list().join(" ")).join("\n")
-}
-
-fn json_member(name: Str) -> Text { json.parse(run_day("--json").stdout).at(name).json() }
-
-// The run exited with 1 and no report, and its error has each of the words.
-fn expect_stop(run: CommandResult, words: [Text]) {
-  expect run is CommandResult { exit_code: 1, stdout: "", .. }
-  for word in words { expect run.stderr.contains(word) }
 }
 
 // ## Tests
