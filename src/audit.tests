@@ -1,10 +1,10 @@
 import ./billing { Charges }
 import ./delivery { Status }
 import ./message { SentPart }
-import ./samples { audit_day, midnight, receipt, sent }
+import ./samples { audit_day, letters, midnight, receipt, sent }
 
 test "each message gets its own parts' receipts" {
-  long = "a".repeat(200)
+  long = letters(200)
   report = audit_day(
     [
       sent("m1", long, 1h, ["1", "2"]),
@@ -18,7 +18,7 @@ test "each message gets its own parts' receipts" {
 }
 
 test "a text that was sent in fewer parts than it needs isn't whole" {
-  report = audit_day([sent("m1", "a".repeat(100) + "’", 1h, ["1"])], [receipt("1", 1h)])
+  report = audit_day([sent("m1", letters(100) + "’", 1h, ["1"])], [receipt("1", 1h)])
   expect report.findings[0] is Finding { outcome: :unresolved, expected_parts: 2, .. }
 
   // The second part wasn't billed, so the quote cost nothing.

@@ -1,8 +1,8 @@
-import ./samples { audit_day, receipt, sample_replacements, sent, strange_receipt }
+import ./samples { audit_day, letters, receipt, sample_replacements, sent, strange_receipt }
 
 test "the whole document" {
   report = audit_day(
-    [sent("m1", "a".repeat(100) + "’", 1h, ["1", "2"])],
+    [sent("m1", letters(100) + "’", 1h, ["1", "2"])],
     [receipt("1", 1h), receipt("9", 4h, :failed)],
   )
   expected = [

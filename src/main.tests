@@ -7,23 +7,15 @@ import server/scenarios {
 import ./delivery { Status }
 import ./matching { Receipt }
 import ./message { Message, SentPart }
+import ./report_rows { rows }
 import ./samples {
-  audit_day, gsm_json, midnight, receipt, replacements_json, sample_messages, sample_receipts, sent,
-  strange_receipt,
+  audit_day, gsm_json, letters, m1, m2, m2_with, midnight, ready_replacements, receipt,
+  replacements_json, sample_messages, sample_receipts, sent, strange_receipt, worded,
 }
 import ./scenarios/command { expect_stop, json_member, run_day, sample_report, with_servers }
 import ./scenarios/servers { Latecomer, RateLimit, page_json, page_size, said }
 
 with scenarios, Peers = servers.with_sample_day()
-
-fn m1() -> Message { sent("m1", "Habari", 10h, ["a1"]) }
-
-fn m2() -> Message { sent("m2", "a".repeat(200), 10h, ["b1", "b2"]) }
-
-// The report's lines, with one space between their cells.
-fn rows(report: Str) -> Text {
-  report.lines().map(line => line.words().list().join(" ")).join("\n")
-}
 
 // ## Tests
 
@@ -373,25 +365,9 @@ test "any other hundredth empty page stops the run, and no more are asked for" {
 
 // ## Messages that are listed twice
 
-// Has the gateway list each of the messages on a page of its own, as one list.
-fn gateway_pages(messages: [Message]) {
-  Peers.scripts["gateway"] = List.filled_by(messages.size, i => {
-    page_json([json.encode(messages[i])], if i + 1 < messages.size { "{i}" } else { none })
-  })
-}
-
-// Has the gateway answer each of its next lists with one of the messages.
-fn gateway_lists(messages: [Message]) {
-  Peers.scripts["gateway"] = messages.map(message => page_json([json.encode(message)]))
-}
-
-fn m2_with(positions: [Int]) -> Message {
-  Message { ..m2(), parts: positions.map(at => m2().parts[at]) }
-}
-
 test "a message that gains a part between two pages counts once, whichever comes first" {
   Peers.receipts = [receipt("b1", 10h), receipt("b2", 10h)]
-  gateway_pages(if each(true, false) { [m2_with([0]), m2()] } else { [m2(), m2_with([0])] })
+  Peers.gateway_pages(if each(true, false) { [m2_with([0]), m2()] } else { [m2(), m2_with([0])] })
   with_servers(() => {
     run = run_day()
     expect run == CommandResult {
@@ -403,7 +379,7 @@ test "a message that gains a part between two pages counts once, whichever comes
 }
 
 test "two listings that each have a part that the other lacks stop the run" {
-  gateway_pages([m2_with([0]), m2_with([1])])
+  Peers.gateway_pages([m2_with([0]), m2_with([1])])
   with_servers(() => expect_stop(run_day(), ["m2"]))
 }
 
@@ -425,13 +401,13 @@ test "a message that's listed alike for two stretches of time is whole" {
 test "a price that differs in any one of a message's lists stops the run" {
   var listings = List.filled(3, m2_held())
   listings[each(2, 1, 0)].price_per_part = 5
-  gateway_lists(listings)
+  Peers.gateway_lists(listings)
   with_servers(() => expect_stop(run_day(), ["m2"]))
 }
 
 test "the fuller listing is used, even if the gateway leaves a part out when it's asked again" {
   Peers.receipts = [receipt("b1", 10h), receipt("b2", 10h + 24h * 12)]
-  gateway_lists([m2_held(), m2_with([0]), m2_with([0])])
+  Peers.gateway_lists([m2_held(), m2_with([0]), m2_with([0])])
   with_servers(() => {
     expect rows(run_day().stdout).contains("(all) 1 1 0 0 0 1.6000 ")
   })
@@ -454,14 +430,9 @@ test "a receipt whose status isn't a string is named, even beside the day" {
 
 // ## Status words that we don't know
 
-// Has the carrier list these receipts in each of the next three runs.
-fn carrier_says(receipts: [Text]) {
-  Peers.scripts["carrier"] = List.filled(3, page_json(receipts))
-}
-
 test "a strange word beside the day, that fits no part, leaves no trace" {
   Peers.messages = [m1()]
-  carrier_says([said("a1", "DELIVRD"), said("zz", "BUFFRED", 24h + 30m)])
+  Peers.carrier_says([said("a1", "DELIVRD"), said("zz", "BUFFRED", 24h + 30m)])
   with_servers(() => {
     expect run_day() == CommandResult {
       stdout: text_report.write(audit_day([m1()], [receipt("a1", 10h)]), lists_messages: false),
@@ -474,7 +445,7 @@ test "a strange word beside the day, that fits no part, leaves no trace" {
 
 test "strange words settle nothing, and are counted by word" {
   Peers.messages = [m1(), m2()]
-  carrier_says([
+  Peers.carrier_says([
     said("a1", "BUFFRED"),
     said("a1", "DELIVRD"),
     said("b1", "DELIVRD"),
@@ -502,7 +473,7 @@ test "a strange word after midnight is counted if it fits a part of the day's me
   var late = Message { ..m1(), accepted_at: midnight() + 24h - 1s }
   late.parts[0].submitted_at = midnight() + 24h + 5s
   Peers.messages = [late]
-  carrier_says([said("a1", "FAILED", 24h + 5s)])
+  Peers.carrier_says([said("a1", "FAILED", 24h + 5s)])
   with_servers(() => {
     expect run_day("--messages").stdout.contains("m1       unresolved")
     expect json_member("unknown_statuses") == `[{"status":"FAILED","receipts":1}]`
@@ -595,7 +566,7 @@ data DrawnMessage { edge: Edge, minutes: Minutes, is_long: Bool, parts: List<Dra
 fn drawn_records(drawn: [DrawnMessage]) -> (List<Message>, List<Receipt>) {
   var messages = List<Message>(), receipts = List<Receipt>()
   for i, plan in drawn {
-    text = "a".repeat(if plan.is_long { 200 } else { 100 })
+    text = letters(if plan.is_long { 200 } else { 100 })
     var parts = List<SentPart>()
     for drawn_part in plan.parts {
       after = drawn_part.edge.after + 1m * drawn_part.minutes
@@ -870,14 +841,6 @@ test "a replacements file that's missing or isn't a list is refused, but after t
 
 // ## Advice on rewording
 
-// A message of duka's, which was cut into and billed for the parts that it needs.
-fn worded(id: Str, text: Str) -> Message {
-  parts = samples.gsm_tables().measure(text).parts
-  sent(id, text, 10h, List.filled_by(parts, i => "{id}-{i}").map(name => name[..]))
-}
-
-fn letters(count: Size) -> Text { "a".repeat(count) }
-
 fn advised(options: Str = "", file: Str = replacements_json) -> Text {
   write_file("replacements.json", file)
   run = run_day("--replacements replacements.json {options}")
@@ -1007,8 +970,6 @@ test "deleting can save more than the wording cost, but never leaves nothing" {
   })
 }
 
-const ready_replacements: [u8] = embed "../tables/gsm-replacements.json"
-
 test "a row of the text shows five characters with no replacement, and the JSON has them all" {
   Peers.messages = [
     worded("m1", letters(100) + "一丁丂七丄"),
@@ -1036,7 +997,7 @@ const demo_day: [u8] = embed "../demo/day.json"
 fn with_demo_day(scene: fn()) {
   day = json.parse(demo_day)
   Peers.messages = day.at("messages").decode<List<Message>>()
-  carrier_says(day.at("receipts").items().map(item => item.json()))
+  Peers.carrier_says(day.at("receipts").items().map(item => item.json()))
   with_servers(scene: scene)
 }
 
@@ -1165,7 +1126,7 @@ test "a customer can't take a receipt that could be another customer's" {
 }
 
 test "another customer's contradiction still stops the run" {
-  gateway_pages([m2_with([0]), m2_with([1])])
+  Peers.gateway_pages([m2_with([0]), m2_with([1])])
   with_servers(() => expect_stop(run_day("--customer shule"), ["m2"]))
 }
 

@@ -1,4 +1,4 @@
-import ./samples { gsm_tables }
+import ./samples { gsm_tables, letters, ready_replacements }
 
 fn read(file: Str) -> Replacements { parse(file, gsm_tables()) }
 
@@ -16,7 +16,7 @@ test "a file may be empty, delete a character, and replace an extension characte
 
 test "a replacement may have 20 characters, however many bytes they take" {
   expect read_entry("’", "é".repeat(20)).has('’')
-  expect read_entry("’", "a".repeat(21)) fails BadEntry { problem: :to_is_too_long, .. }
+  expect read_entry("’", letters(21)) fails BadEntry { problem: :to_is_too_long, .. }
 }
 
 test "only a character that isn't basic is replaced, and only by basic ones" {
@@ -71,8 +71,6 @@ test "a file that isn't one JSON list is refused" {
   }
 }
 
-const ready_file: [u8] = embed "../tables/gsm-replacements.json"
-
 test "the ready file for GSM has these replacements, and no others" {
   expected: List<(Char, Str)> = [
     ('\u{2018}', "'"),
@@ -89,6 +87,6 @@ test "the ready file for GSM has these replacements, and no others" {
     ('\u{128}', "I"),
     ('\u{168}', "U"),
   ]
-  expect parse(ready_file, gsm_tables()).by_character
+  expect parse(ready_replacements, gsm_tables()).by_character
     == Map.of(expected, ((from, to)) => (from, to.char_list()))
 }

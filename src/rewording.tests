@@ -1,9 +1,7 @@
 import ./billing { Price }
-import ./samples { gsm_tables, sample_replacements, sent }
+import ./samples { gsm_tables, letters, sample_replacements, sent }
 import ./wording { TablesFile }
 import ./splitting { Capacity }
-
-fn letters(count: Size) -> Text { "a".repeat(count) }
 
 fn advice_for(text: Str, billed_parts: u16? = none, price: Price = 0.80) -> Rewording? {
   needed = gsm_tables().measure(text).parts

@@ -13,6 +13,8 @@ pub const gsm_json: [u8] = embed "../tables/gsm.json"
 
 pub fn gsm_tables() -> Tables { Tables.new(json.decode<TablesFile>(gsm_json)) }
 
+pub const ready_replacements: [u8] = embed "../tables/gsm-replacements.json"
+
 pub const replacements_json = `
   [{"from": "’", "to": "'"}, {"from": "“", "to": "\""}, {"from": "”", "to": "\""},
    {"from": "…", "to": "..."}, {"from": "€", "to": "EUR"}, {"from": "[", "to": "("},
@@ -20,6 +22,8 @@ pub const replacements_json = `
   `
 
 pub fn sample_replacements() -> Replacements { replacements.parse(replacements_json, gsm_tables()) }
+
+pub fn letters(count: Size) -> Text { "a".repeat(count) }
 
 // The start of 2027-01-08 in Kenya. The times below count from here.
 pub fn midnight() -> Moment {
@@ -49,6 +53,21 @@ pub fn sent(
   }
 }
 
+// A message of duka's, which was cut into and billed for the parts that it needs.
+pub fn worded(id: Str, text: Str) -> Message {
+  parts = gsm_tables().measure(text).parts
+  sent(id, text, 10h, List.filled_by(parts, i => "{id}-{i}").map(name => name[..]))
+}
+
+pub fn m1() -> Message { sent("m1", "Habari", 10h, ["a1"]) }
+
+pub fn m2() -> Message { sent("m2", letters(200), 10h, ["b1", "b2"]) }
+
+// m2, with only the tries at these positions.
+pub fn m2_with(positions: [Int]) -> Message {
+  Message { ..m2(), parts: positions.map(at => m2().parts[at]) }
+}
+
 pub fn receipt(carrier_id: Str, after: Duration, status: Status = :delivered) -> Receipt {
   Receipt { carrier_id, submitted_at: midnight() + after, status }
 }
@@ -65,8 +84,8 @@ pub fn audit_day(messages: [Message], receipts: [Receipt], listed: Replacements?
 // A day with each outcome, an overcharge, costly wording and a receipt that fits nothing.
 pub fn sample_messages() -> List<Message> {
   [
-    sent("m1", "a".repeat(100) + "’", 1h, ["1", "2"], customer: "shule"),
-    sent("m2", "a".repeat(150) + "😀’", 2h, ["1", "2", "3"], customer: "shule"),
+    sent("m1", letters(100) + "’", 1h, ["1", "2"], customer: "shule"),
+    sent("m2", letters(150) + "😀’", 2h, ["1", "2", "3"], customer: "shule"),
     sent("m3", "Asante", 3h, ["1", "2"]),
     sent("m4", "Karibu", 4h, ["1"]),
   ]

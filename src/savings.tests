@@ -1,8 +1,8 @@
-import ./samples { audit_day, sample_replacements, sent }
+import ./samples { audit_day, letters, sample_replacements, sent }
 
 // Each ending follows 100 letters, in a message that was billed for two parts.
 fn findings_for(endings: [Str]) -> List<Finding> {
-  messages = endings.map(ending => sent("m", "a".repeat(100) + ending, 1h, ["1", "2"]))
+  messages = endings.map(ending => sent("m", letters(100) + ending, 1h, ["1", "2"]))
   audit_day(messages, [], sample_replacements()).findings
 }
 

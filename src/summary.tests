@@ -1,4 +1,4 @@
-import ./samples { audit_day, sample_messages, sample_receipts, sent }
+import ./samples { audit_day, letters, sample_messages, sample_receipts, sent }
 
 fn sample_customers() -> List<Customer> {
   by_customer(audit_day(sample_messages(), sample_receipts()).findings)
@@ -26,9 +26,9 @@ test "a character is listed with the cost of the messages that it made longer" {
 
 test "the costliest character comes first, and those that tie are in order of code" {
   messages = [
-    sent("m1", "a".repeat(100) + "ũĩ", 1h, ["1", "2"]),
-    sent("m2", "a".repeat(100) + "ũĩ", 2h, ["1", "2"]),
-    sent("m3", "a".repeat(300) + "’", 3h, ["1", "2", "3", "4", "5"]),
+    sent("m1", letters(100) + "ũĩ", 1h, ["1", "2"]),
+    sent("m2", letters(100) + "ũĩ", 2h, ["1", "2"]),
+    sent("m3", letters(300) + "’", 3h, ["1", "2", "3", "4", "5"]),
   ]
   expect by_customer(audit_day(messages, []).findings)[0].costly_characters == [
     CostlyCharacter { character: '’', messages: 1, wording_cost: 2.40 },

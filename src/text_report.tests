@@ -1,8 +1,10 @@
 import ./billing { Charges }
 import ./delivery { Attempt, Outcome }
 import ./message { Message }
+import ./report_rows { has_row }
 import ./samples {
-  audit_day, receipt, sample_messages, sample_receipts, sample_replacements, sent, strange_receipt,
+  audit_day, letters, receipt, sample_messages, sample_receipts, sample_replacements, sent,
+  strange_receipt,
 }
 
 test "the whole report" {
@@ -50,10 +52,6 @@ fn finding_with(outcome: Outcome) -> Finding {
     costly_characters: ['ũ'],
     attempts: [],
   }
-}
-
-fn has_row(text: Str, cells: Str) -> Bool {
-  text.lines().any(line => line.words().list().join(" ") == cells)
 }
 
 test "each of a message's numbers is in its own column, however small its overcharge" {
@@ -136,8 +134,7 @@ test "however many characters have no replacement, each is shown or counted, and
 ) {
   alphabet = List.filled_by(600, i => Char.of(u32(0x4e00 + i)) else panic("that's Chinese"))
   messages = List.filled_by(sizes.size, i => {
-    text =
-      "a".repeat(100) + alphabet[..sizes[i]].reversed().map(character => "{character}").join("")
+    text = letters(100) + alphabet[..sizes[i]].reversed().map(character => "{character}").join("")
     Message { ..sent("m{i}", text, 1h, ["{i}"], customer: "c{i}"), billed_parts: 20 }
   })
 
@@ -154,7 +151,7 @@ test "however many characters have no replacement, each is shown or counted, and
 }
 
 test "the characters to replace together are all named, however many" {
-  message = sent("m1", "a".repeat(151) + "’“”…\u{200b}[]", 1h, ["1", "2", "3"])
+  message = sent("m1", letters(151) + "’“”…\u{200b}[]", 1h, ["1", "2", "3"])
   text = write(audit_day([message], [], sample_replacements()), lists_messages: false)
   named = "[]\u{200b}’“”…".char_list().map(describe).join(", ")
   expect has_row(text, "duka {named} 1 1.6000")
@@ -167,7 +164,7 @@ test "a day with no messages has no advice, and says so" {
 }
 
 test "nothing that a customer writes can control the terminal" {
-  message = sent("m\u{1b}", "a".repeat(100) + "\u{1b}", 1h, ["1", "2", "3"], customer: "\u{1b}[2J")
+  message = sent("m\u{1b}", letters(100) + "\u{1b}", 1h, ["1", "2", "3"], customer: "\u{1b}[2J")
   text = write(audit_day([message], []), lists_messages: true)
   expect text.contains("U+001B") and not text.contains("\u{1b}")
 

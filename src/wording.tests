@@ -1,7 +1,6 @@
-import ./samples { gsm_tables }
+import ./samples { gsm_tables, letters }
 
 fn measure(text: Str) -> Measure { gsm_tables().measure(text) }
-fn letters(count: Size) -> Text { "a".repeat(count) }
 
 test "the supplied tables have GSM's 127 basic characters and its 10 extension characters" {
   widths = gsm_tables().widths

@@ -97,6 +97,23 @@ pub Servers is Peers {
   }
 }
 
+// Has the carrier list these receipts in each of the next three runs.
+pub fn Servers.carrier_says(edit self, receipts: [Text]) {
+  @scripts["carrier"] = List.filled(3, page_json(receipts))
+}
+
+// Has the gateway list each of the messages on a page of its own, as one list.
+pub fn Servers.gateway_pages(edit self, messages: [Message]) {
+  @scripts["gateway"] = List.filled_by(messages.size, i => {
+    page_json([json.encode(messages[i])], if i + 1 < messages.size { "{i}" } else { none })
+  })
+}
+
+// Has the gateway answer each of its next lists with one of the messages.
+pub fn Servers.gateway_lists(edit self, messages: [Message]) {
+  @scripts["gateway"] = messages.map(message => page_json([json.encode(message)]))
+}
+
 pub fn with_sample_day() -> Servers {
   Servers { messages: sample_messages(), receipts: sample_receipts() }
 }
