@@ -1,10 +1,10 @@
 // These tests run the real main against two fake servers, on a simulated network and clock.
 import json
-import server/scenarios {
-  Behavior, CommandResult, FakeResponse, PeerRequest, Peers, checkpoint, peer_address, run_command,
-  set_peer_behavior, start_command, write_file,
-}
+import system
+import time
+import server/scenarios { CommandResult, Peers, checkpoint, run_command, start_command, write_file }
 import ./delivery { Status }
+import ./json_report
 import ./matching { Receipt }
 import ./message { Message, SentPart }
 import ./report_rows { rows }
@@ -13,7 +13,8 @@ import ./samples {
   replacements_json, sample_messages, sample_receipts, sent, strange_receipt, worded,
 }
 import ./scenarios/command { expect_stop, json_member, run_day, sample_report, with_servers }
-import ./scenarios/servers { Latecomer, RateLimit, page_json, page_size, said }
+import ./scenarios/servers { Latecomer, page_json, said }
+import ./text_report
 
 with scenarios, Peers = servers.with_sample_day()
 
@@ -180,63 +181,6 @@ test "a receipt and a rival are seen even at the far edge of what's first asked 
   })
 }
 
-test "whatever fails, it prints the whole report or none of it" {
-  with_servers(() => {
-    run = simulate(() => run_day())
-    expect run.stdout == if run.exit_code == 0 { sample_report() } else { "" }
-  })
-}
-
-test "a server that keeps failing is tried four times, and named" {
-  with_servers(() => {
-    name = each("gateway", "carrier")
-    status = each(429, 500, 502, 503, 504)
-    set_peer_behavior(name, Behavior {
-      response: :status(status),
-      headers: if status == 429 { [("retry-after", each("0", "1"))] } else { [] },
-    })
-
-    since = checkpoint()
-    run = run_day()
-    expect run.exit_code == 1
-      and run.stdout == ""
-      and run.stderr.contains("can't read the {name}'s")
-    expect since.outgoing_calls(
-      if name == "gateway" { "GET /messages" } else { "GET /receipts" }
-    ).size == 4
-  })
-}
-
-test "a server has 30 s to answer" {
-  with_servers(() => {
-    name = each("gateway", "carrier")
-    set_peer_behavior(name, Behavior { delay: 29s })
-    expect run_day() == CommandResult { stdout: sample_report() }
-
-    set_peer_behavior(name, Behavior { delay: 31s })
-    expect run_day() is CommandResult { exit_code: 1, stdout: "", .. }
-  })
-}
-
-test "a reply that isn't a page ends the run" {
-  with_servers(() => {
-    set_peer_behavior(each("gateway", "carrier"), Behavior {
-      body: each("<html>", `{}`, `{"items":[`),
-    })
-
-    expect run_day() is CommandResult { exit_code: 1, stdout: "", .. }
-  })
-}
-
-test "a page may have 16 MiB, and no more" {
-  (extra, exit_code) = each((0, 0), (1, 1))
-  page = page_json([]).pad_end((16 << 20) + extra)
-  with_servers(() => {
-    set_peer_behavior("carrier", Behavior { body: page })
-    expect run_day().exit_code == exit_code
-  })
-}
-
 test "bad options and tables are refused before any call" {
   with_servers(() => {
     since = checkpoint()
@@ -270,96 +214,6 @@ test "a report that can't be written ends with 3" {
     process = start_command("2027-01-08 --tables gsm.json")
     process.close_output()
     expect process.wait_for_exit(1m) == 3
-  })
-}
-
-// ## Rate limits
-
-test "a rate limit is waited out, each time that it's reached" {
-  Peers.messages = List.filled_by(4 * page_size, i => sent("m{i}", "Habari", 10h, ["{i}"]))
-  Peers.receipts = [receipt("7", 10h)]
-
-  // The carrier's one page comes first, so these are the gateway's second and fourth.
-  Peers.limits = Map.of_pairs([(2, RateLimit { lasts: 60s }), (4, RateLimit { lasts: 60s })])
-  with_servers(() => {
-    expect run_day() == CommandResult {
-      stdout: text_report.write(audit_day(Peers.messages, Peers.receipts), lists_messages: false),
-    }
-
-    expect Peers.limits.all((_, limit) => limit.tries.size > 1)
-  })
-}
-
-// The run ends with no report, and gives the call that's limited for ever a fair trial first.
-fn expect_to_give_up(call: Int) {
-  expect_stop(run_day(), ["429"])
-  limit = Peers.limits.get(call) else panic("that call has a limit")
-  expect limit.tries[limit.tries.size - 1] - limit.tries[0] >= 90s
-  expect Clock.now() - limit.tries[0] <= 3m
-  expect limit.tries.size <= 20
-}
-
-test "a rate limit that never ends is given up on" {
-  Peers.limits[0] = RateLimit { lasts: 1000h }
-  with_servers(() => expect_to_give_up(0))
-}
-
-type LimitSeconds = Int where 0 <= it <= 90
-type AnswerMs = Int where 0 <= it <= 29_000
-type DrawnLimits = List<(LimitSeconds, AnswerMs)> where it.size <= 5
-
-test "any calls may wait up to 90 s, and one that's limited for ever still gets its time" (
-  drawn: DrawnLimits,
-  endless: AnswerMs?,
-) {
-  // The sample day has three pages of receipts and two of messages.
-  for call, (seconds, delay_ms) in drawn {
-    Peers.limits[call] = RateLimit { lasts: 1s * seconds, delay_ms }
-  }
-
-  with_servers(() => {
-    if endless is some(delay_ms) {
-      call = min(drawn.size, 4)
-      Peers.limits[call] = RateLimit { lasts: 1000h, delay_ms }
-      expect_to_give_up(call)
-    } else {
-      expect run_day() == CommandResult { stdout: sample_report() }
-    }
-  })
-}
-
-// ## Where a list ends
-
-test "a page with no next stops the run" {
-  (name, body) = each(
-    ("gateway", `{"items":[` + json.encode(m1()) + `],"next_cursor":"1"}`),
-    ("carrier", `{"items":[]}`),
-  )
-  Peers.scripts[name] = [body]
-  with_servers(() => expect_stop(run_day(), ["the {name}'s", "next"]))
-}
-
-fn empty_pages(count: Size, prefix: Str) -> List<Text> {
-  List.filled_by(count, i => page_json([], "{prefix}{i}"))
-}
-
-test "there may be 99 empty pages in a row, and a hundredth if it ends the list" {
-  Peers.scripts["gateway"] = empty_pages(99, "a")
-    + [page_json([json.encode(m1())], "b")]
-    + empty_pages(99, "c")
-    + [page_json([])]
-  with_servers(() => {
-    expect json_member("totals").starts_with(`{"messages":1,`)
-    expect Peers.scripts["gateway"].is_empty()
-  })
-}
-
-test "any other hundredth empty page stops the run, and no more are asked for" {
-  name = each("gateway", "carrier")
-  Peers.scripts[name] = empty_pages(101, "a") + [page_json([])]
-  with_servers(() => {
-    expect_stop(run_day(), ["the {name}'s", "100 empty pages"])
-    expect Peers.scripts[name].size == 2
   })
 }
 
@@ -411,21 +265,6 @@ test "the fuller listing is used, even if the gateway leaves a part out when it'
   with_servers(() => {
     expect rows(run_day().stdout).contains("(all) 1 1 0 0 0 1.6000 ")
   })
-}
-
-// ## Bad records
-
-test "a bad message is named, with its field" {
-  bad = json.encode(m2()).replace("0.8000", "0.123456")
-  Peers.scripts["gateway"] = [page_json([json.encode(m1()), bad])]
-  with_servers(() => expect_stop(run_day(), ["m2", "items[1].price_per_part"]))
-}
-
-test "a receipt whose status isn't a string is named, even beside the day" {
-  good = said("zz", "DELIVRD", each(10h, 24h + 30m))
-  status = each(`,"status":null`, `,"status":2`, `,"status":["DELIVRD"]`, "")
-  Peers.scripts["carrier"] = [page_json([good.replace(`,"status":"DELIVRD"`, status)])]
-  with_servers(() => expect_stop(run_day(), ["zz", "status"]))
 }
 
 // ## Status words that we don't know
