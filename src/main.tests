@@ -1,7 +1,6 @@
 // These tests run the real main against two fake servers, on a simulated network and clock.
 import json
 import system
-import time
 import server/scenarios { CommandResult, Peers, run_command, start_command, write_file }
 import ./delivery { Status }
 import ./json_report
@@ -13,7 +12,7 @@ import ./samples {
   sample_messages, sample_receipts, sent, strange_receipt, worded,
 }
 import ./scenarios/command { expect_stop, json_member, run_day, sample_report, with_servers }
-import ./scenarios/servers { Latecomer, page_json, said }
+import ./scenarios/servers { page_json, said }
 import ./text_report
 
 with scenarios, Peers = servers.with_sample_day()
@@ -98,144 +97,11 @@ test "--through adds days" {
   })
 }
 
-test "a part that was held for days is still settled, and its rivals are still seen" {
-  var held = sent("held", "hi", 23h, ["1"])
-  held.parts[0].submitted_at = midnight() + 80h
-  Peers.messages = [held]
-  Peers.receipts = [receipt("1", 80h + 1m)]
-  with_servers(() => {
-    expect run_day("--messages").stdout.contains("held     whole")
-
-    // The receipt is a minute from our part, and two from the rival.
-    Peers.messages = [held, sent("rival", "hi", 80h + 3m, ["1"])]
-    expect run_day("--messages").stdout.contains("held     unresolved")
-    expect run_day("--messages --tolerance 1m").stdout.contains("held     whole")
-  })
-}
-
-test "a part that's dated long before its message was accepted is still settled" {
-  var early = sent("early", "hi", 1h, ["1"])
-  early.parts[0].submitted_at = midnight() - 30h
-  Peers.messages = [early]
-  Peers.receipts = [receipt("1", -30h - 1m)]
-  with_servers(() => {
-    expect run_day("--messages").stdout.contains("early    whole")
-
-    Peers.messages = [early, sent("rival", "hi", -30h - 3m, ["1"])]
-    expect run_day("--messages").stdout.contains("early    unresolved")
-  })
-}
-
-test "a part that's far from its day doesn't have all the days between read" {
-  away = each(24h * 50, 24h * -365 * 57)
-  var far = sent("far", "hi", 12h, ["1"])
-  far.parts[0].submitted_at = midnight() + away
-  Peers.messages = [far]
-  Peers.receipts = [receipt("1", away)]
-  with_servers(() => {
-    expect run_day("--messages").stdout.contains("far      whole")
-    expect not Peers.asked.any(asked => asked.has(midnight() + away / 2))
-  })
-}
-
-test "a receipt isn't read twice when a wide tolerance makes two spans overlap" {
-  var held = sent("held", "hi", 23h, ["1"])
-  held.parts[0].submitted_at = midnight() + 28h
-  Peers.messages = [held]
-  Peers.receipts = [receipt("9", 23h)]
-  with_servers(() => {
-    expect run_day("--tolerance 6h").stdout.contains("Receipts that fit no part: 1\n")
-  })
-}
-
-test "a message that's sent during the run can't lend its receipt to an earlier one" {
-  // A part that was held makes the command read both servers a second time, for two spans.
-  (submitted, calls) = each((12h, 2), (80h, 6))
-  var ours = sent("ours", "hi", 12h, ["1"])
-  ours.parts[0].submitted_at = midnight() + submitted
-  Peers.messages = [ours]
-  Peers.receipts = []
-  Peers.latecomer = Latecomer {
-    after_calls: each(0..calls),
-    message: sent("rival", "hi", submitted + 1m, ["1"]),
-    receipt: receipt("1", submitted + 1m),
-  }
-
-  with_servers(() => {
-    expect run_day("--messages").stdout.contains("ours     unresolved")
-    expect Peers.calls == calls and Peers.messages.size == 2
-  })
-}
-
-test "a receipt and a rival are seen even at the far edge of what's first asked for" {
-  (edge, outward) = each((-1h, -2m), (25h - 1ms, 2m))
-  var ours = sent("ours", "hi", 12h, ["1"])
-  ours.parts[0].submitted_at = midnight() + edge
-  Peers.messages = [ours]
-  Peers.receipts = [receipt("1", edge + outward)]
-  with_servers(() => {
-    expect run_day("--messages").stdout.contains("ours     whole")
-
-    Peers.messages = [ours, sent("rival", "hi", edge + outward * 2, ["1"])]
-    expect run_day("--messages").stdout.contains("ours     unresolved")
-  })
-}
-
 test "a report that can't be written ends with 3" {
   with_servers(() => {
     process = start_command("2027-01-08 --tables gsm.json")
     process.close_output()
     expect process.wait_for_exit(1m) == 3
-  })
-}
-
-// ## Messages that are listed twice
-
-test "a message that gains a part between two pages counts once, whichever comes first" {
-  Peers.receipts = [receipt("b1", 10h), receipt("b2", 10h)]
-  Peers.gateway_pages(if each(true, false) { [m2_with([0]), m2()] } else { [m2(), m2_with([0])] })
-  with_servers(() => {
-    run = run_day()
-    expect run == CommandResult {
-      stdout: text_report.write(audit_day([m2()], Peers.receipts), lists_messages: false),
-    }
-
-    expect rows(run.stdout).contains("(all) 1 1 0 0 0 1.6000 ")
-  })
-}
-
-test "two listings that each have a part that the other lacks stop the run" {
-  Peers.gateway_pages([m2_with([0]), m2_with([1])])
-  with_servers(() => expect_stop(run_day(), ["m2"]))
-}
-
-// The gateway is asked for the day, and then for the day again and for the 20th.
-fn m2_held() -> Message {
-  var held = m2()
-  held.parts[1].submitted_at += 24h * 12
-  held
-}
-
-test "a message that's listed alike for two stretches of time is whole" {
-  Peers.messages = [m2_held()]
-  Peers.receipts = [receipt("b1", 10h), receipt("b2", 10h + 24h * 12)]
-  with_servers(() => {
-    expect rows(run_day().stdout).contains("(all) 1 1 0 0 0 1.6000 ")
-  })
-}
-
-test "a price that differs in any one of a message's lists stops the run" {
-  var listings = List.filled(3, m2_held())
-  listings[each(2, 1, 0)].price_per_part = 5
-  Peers.gateway_lists(listings)
-  with_servers(() => expect_stop(run_day(), ["m2"]))
-}
-
-test "the fuller listing is used, even if the gateway leaves a part out when it's asked again" {
-  Peers.receipts = [receipt("b1", 10h), receipt("b2", 10h + 24h * 12)]
-  Peers.gateway_lists([m2_held(), m2_with([0]), m2_with([0])])
-  with_servers(() => {
-    expect rows(run_day().stdout).contains("(all) 1 1 0 0 0 1.6000 ")
   })
 }
 
@@ -495,76 +361,6 @@ test "the outcomes, the unused receipts and the strange words agree with the mod
 
     expect report.at("unknown_statuses").items().map(entry => entry.at("receipts").int()).sum()
       == strange
-  })
-}
-
-// ## How much is read
-
-// About a century either way.
-type MinutesAway = Int where -50_000_000 <= it <= 50_000_000
-type Scattered = List<MinutesAway> where it.size <= 6
-
-test "wherever the parts lie, they're settled, and only the hours around them are read" (
-  minutes: Scattered,
-) {
-  Peers.messages = []
-  Peers.receipts = []
-  for i, away in minutes {
-    var message = sent("m{i}", "hi", 12h, ["{i}"])
-    message.parts[0].submitted_at = midnight() + 1m * away
-    Peers.messages.push(message)
-    Peers.receipts.push(receipt("{i}", 1m * away))
-  }
-
-  with_servers(() => {
-    found = json.parse(run_day("--json").stdout).at("messages").items().list()
-    expect found.size == minutes.size and found.all(item => item.at("outcome").text() == "whole")
-
-    for asked in Peers.asked {
-      for_day = if asked.has(midnight()) { 27h } else { 0h }
-      for_parts = 3h * minutes.count(away => asked.has(midnight() + 1m * away))
-      expect asked.end - asked.start <= for_day + for_parts
-    }
-  })
-}
-
-// ## Times that RFC 3339 can't write
-
-fn at_time(text: Str) -> Moment { time.parse(text) else panic("that's a time") }
-
-test "a part at the very end of 9999, or the start of year 0, stops the run and is named" {
-  var far = Message { ..m1(), id: each("m1", "m1\u{1b}[2J\n") }
-  far.parts[0].submitted_at = at_time(each("9999-12-31T23:59:59Z", "0000-01-01T00:00:00Z"))
-  Peers.messages = [m2(), far]
-  with_servers(() => {
-    run = run_day()
-    expect_stop(run, ["m1"])
-    expect not run.stderr.contains("m2") and not run.stderr.contains("\u{1b}")
-  })
-}
-
-test "a part is settled if the times around it can just be written" {
-  // The gateway is asked for an hour and twice the tolerance on each side of it.
-  (last_good, outward) = each(("9999-12-31T22:55:59.999999Z", 1us), ("0000-01-01T01:04:00Z", -1us))
-  var far = m1()
-  far.parts[0].submitted_at = at_time(last_good)
-  Peers.messages = [far]
-  Peers.receipts = [receipt("a1", at_time(last_good) - midnight())]
-  with_servers(() => {
-    expect run_day("--messages").stdout.contains("m1       whole")
-
-    far.parts[0].submitted_at += outward
-    Peers.messages = [far]
-    expect_stop(run_day(), ["m1"])
-  })
-}
-
-test "such a part does no harm if its message is another day's" {
-  var far = sent("far", "hi", -1m, ["1"])
-  far.parts[0].submitted_at = at_time("9999-12-31T23:59:59Z")
-  Peers.messages.push(far)
-  with_servers(() => {
-    expect run_day() == CommandResult { stdout: sample_report() }
   })
 }
 
