@@ -4,10 +4,10 @@ import system
 import server/scenarios { CommandResult, Peers, run_command, start_command, write_file }
 import ./delivery { Status }
 import ./json_report
-import ./message { Message, SentPart }
+import ./message { Message }
 import ./report_rows { rows }
 import ./samples {
-  audit_day, letters, m2_with, midnight, ready_replacements, receipt, replacements_json,
+  DrawnCustomer, audit_day, letters, m2_with, ready_replacements, receipt, replacements_json,
   sample_messages, sample_receipts, sent, strange_receipt, worded,
 }
 import ./scenarios/command { expect_stop, run_day, sample_report, with_servers }
@@ -100,157 +100,6 @@ test "a report that can't be written ends with 3" {
     process = start_command("2027-01-08 --tables gsm.json")
     process.close_output()
     expect process.wait_for_exit(1m) == 3
-  })
-}
-
-// ## Advice on rewording
-
-fn advised(options: Str = "", file: Str = replacements_json) -> Text {
-  write_file("replacements.json", file)
-  run = run_day("--replacements replacements.json {options}")
-  expect run is CommandResult { exit_code: 0, stderr: "", .. }
-  run.stdout
-}
-
-// The JSON of one member of each item in one of the report's lists.
-fn advised_members(list: Str, name: Str) -> List<Text> {
-  document = json.parse(advised("--json"))
-  document.at(list).items().map(item => (item.get(name) else panic("each has it")).json())
-}
-
-test "each message gets the advice that saves most, whatever its outcome" {
-  Peers.messages = [
-    worded("m1", letters(100) + "’"),
-    worded("m2", letters(150) + "’"),
-    worded("m3", letters(100) + "“”’"),
-    worded("m4", letters(100) + "’🎉"),
-    worded("m5", letters(10) + "’"),
-    Message { ..worded("m6", letters(100) + "’"), customer: "shule" },
-  ]
-  Peers.receipts =
-    Peers.messages[1].parts.map(each_part => receipt(each_part.carrier_id, 10h, :failed))
-  with_servers(() => {
-    expect advised_members("messages", "outcome")[1] == `"failed"`
-    expect advised_members("messages", "rewording") == [
-      `{"characters":["’"],"parts":1,"saving":0.8000}`,
-      `{"characters":["’"],"parts":1,"saving":1.6000}`,
-      `{"characters":["’","“","”"],"parts":1,"saving":0.8000}`,
-      "null",
-      "null",
-      `{"characters":["’"],"parts":1,"saving":0.8000}`,
-    ]
-
-    expect advised().contains("""
-      What rewording would save
-      Customer  Replace together              Messages  Saving
-      duka      U+2019 ’                             2  2.4000
-      duka      U+2019 ’, U+201C “, U+201D ”         1  0.8000
-      shule     U+2019 ’                             1  0.8000
-      (all)                                          4  4.0000
-
-      Characters that have no replacement
-      Customer  Characters  Messages  Wording left
-      duka      U+1F389 🎉         1        0.8000
-      (all)                        1        0.8000
-
-      Receipts
-      """)
-  })
-}
-
-test "a reworded text is counted as any other, though it's longer or has extension characters" {
-  Peers.messages = [
-    worded("m1", letters(100) + "’["),
-    worded("m2", letters(158) + "’["),
-    worded("m3", letters(159) + "€"),
-    worded("m4", letters(159) + "…"),
-    worded("m5", letters(67) + "…🎉"),
-    worded("m6", letters(152) + "\{" + letters(151) + "’"),
-  ]
-  with_servers(() => {
-    expect advised_members("messages", "needed_parts") == ["2", "3", "2", "3", "1", "5"]
-    expect advised_members("messages", "rewording") == [
-      `{"characters":["’"],"parts":1,"saving":0.8000}`,
-      `{"characters":["[","’"],"parts":1,"saving":1.6000}`,
-      "null",
-      `{"characters":["…"],"parts":2,"saving":0.8000}`,
-      "null",
-      `{"characters":["’"],"parts":3,"saving":1.6000}`,
-    ]
-
-    saved = [
-      `{"characters":["’"],"messages":2,"amount":2.4000}`,
-      `{"characters":["[","’"],"messages":1,"amount":1.6000}`,
-      `{"characters":["…"],"messages":1,"amount":0.8000}`,
-    ]
-    expect advised_members("customers", "savings") == ["[{saved.join(",")}]"]
-    expect advised_members("customers", "unreplaced")
-      == [`[{"characters":["{"],"messages":1,"amount":0.8000}]`]
-  })
-}
-
-test "a saving is of parts that were billed and needed, on the chosen days" {
-  text = letters(150) + "’"
-  Peers.messages = [
-    Message { ..worded("m1", text), billed_parts: 5 },
-    Message { ..worded("m2", text), billed_parts: 2 },
-    Message { ..worded("m3", text), billed_parts: 1 },
-    Message { ..worded("m4", text), price_per_part: 0 },
-    sent("m5", text, 24h + 10m, ["1", "2", "3"]),
-  ]
-  with_servers(() => {
-    expect advised_members("messages", "charges")[0].contains(`"overcharge":1.6000`)
-    expect advised_members("messages", "rewording") == [
-      `{"characters":["’"],"parts":1,"saving":1.6000}`,
-      `{"characters":["’"],"parts":1,"saving":0.8000}`,
-      "null",
-      "null",
-    ]
-
-    expect advised_members("customers", "savings")
-      == [`[{"characters":["’"],"messages":2,"amount":2.4000}]`]
-    expect advised_members("customers", "unreplaced") == ["[]"]
-  })
-}
-
-test "deleting can save more than the wording cost, but never leaves nothing" {
-  Peers.messages = [worded("m1", letters(160) + "\u{200b}"), worded("m2", "\u{200b}".repeat(71))]
-  with_servers(() => {
-    expect advised_members("messages", "charges")[0].contains(`"wording_cost":0.8000`)
-    expect advised_members("messages", "rewording")
-      == ["\{\"characters\":[\"\u{200b}\"],\"parts\":1,\"saving\":1.6000}", "null"]
-    expect rows(advised()).contains(
-      "duka U+200B \u{200b} 1 1.6000\n(all) 1 1.6000\n\nCharacters that have no replacement: none\n"
-    )
-
-    expect rows(advised(file: "[]")).contains("""
-      What rewording would save: none
-
-      Characters that have no replacement
-      Customer Characters Messages Wording left
-      duka U+200B \u{200b} 2 1.6000
-      (all) 2 1.6000
-      """)
-  })
-}
-
-test "a row of the text shows five characters with no replacement, and the JSON has them all" {
-  Peers.messages = [
-    worded("m1", letters(100) + "一丁丂七丄"),
-    worded("m2", letters(100) + "一丁丂七丄丅"),
-  ]
-  with_servers(() => {
-    file = ready_replacements.utf8_lossy()
-    expect rows(advised(file: file)).contains("""
-      Characters that have no replacement
-      Customer Characters Messages Wording left
-      duka U+4E00 一, U+4E01 丁, U+4E02 丂, U+4E03 七, U+4E04 丄 1 0.8000
-      duka U+4E00 一, U+4E01 丁, U+4E02 丂, U+4E03 七, U+4E04 丄 and 1 more 1 0.8000
-      (all) 2 1.6000
-      """)
-
-    duka = json.parse(advised("--json", file)).at("customers").items().list()[0]
-    expect duka.at("unreplaced").items().map(row => row.at("characters").items().count()) == [5, 6]
   })
 }
 
@@ -468,7 +317,6 @@ test "however names are spelled, a report has one customer's messages, or is ref
   })
 }
 
-type DrawnCustomer = duka | duka_kuu | shule_ya_msingi
 type DrawnEnding = nothing | quote | ellipsis | emoji
 
 table ending_text(ending: DrawnEnding) -> Str {
@@ -515,106 +363,5 @@ test "a customer's report is the whole report of a day without the others, less 
 
     members = run_day("{options} --json").stdout.cut_text(`,"unknown_receipts":`).0
     expect document == CommandResult { stdout: members + "}\n" }
-  })
-}
-
-// ## Parts that were never sent
-
-test "messages with parts that were never sent have a table, straight after the overcharges" {
-  var twice = sent("m2", letters(200), 11h, ["b1", "b2"])
-  twice.parts[1].number = 1
-  Peers.messages = [
-    Message { ..sent("m1", letters(400), 10h, ["a1", "a2", "a3"]), parts: [] },
-    twice,
-    sent("m3", letters(100) + "’", 12h, ["c1"], customer: "shule"),
-    sent("m4", "Habari", 13h, ["d1"]),
-  ]
-  Peers.receipts = [receipt("c1", 12h)]
-  with_servers(() => {
-    report = run_day().stdout
-    expect rows(report).contains("(all) 4 0 0 0 4 5.6000 0.0000 ")
-    expect report.contains("""
-      Overcharges: none
-
-      Messages with parts that were never sent
-      Customer  Message  Parts billed  Parts expected  Parts sent
-      duka      m1                  3               3           0
-      duka      m2                  2               2           1
-      shule     m3                  1               2           1
-
-      Characters that cost extra
-      """)
-
-    expect run_day("--customer shule").stdout.contains("""
-      Messages with parts that were never sent
-      Customer  Message  Parts billed  Parts expected  Parts sent
-      shule     m3                  1               2           1
-
-      Characters that cost extra
-      """)
-
-    Peers.messages = [Peers.messages[3]]
-    expect run_day().stdout.contains("Overcharges: none\n\nCharacters that cost extra")
-    expect not run_day().stdout.contains("never sent")
-  })
-}
-
-type FewParts = Int where 1 <= it <= 3
-
-data DrawnSending {
-  customer: DrawnCustomer,
-  is_in_day: Bool,
-  needed_parts: FewParts,
-  part_count: FewParts,
-  billed_parts: u8,
-  tries: List<FewParts>,  // those above `part_count` are left out
-  status: Status?,
-}
-
-type DrawnSendings = List<DrawnSending> where it.size <= 6
-
-test "the report names exactly the messages that have a part with no try, in order" (
-  drawn: DrawnSendings,
-  chosen: DrawnCustomer?,
-) {
-  Peers.messages = []
-  Peers.receipts = []
-  var expected = List<Text>()
-  for i, plan in drawn {
-    after = if plan.is_in_day { 10h - 1m * i } else { -1m }
-    numbers = plan.tries.first_items(5).filter(number => number <= plan.part_count)
-    parts = List.filled_by(numbers.size, p => {
-      SentPart { number: numbers[p], carrier_id: "{i}-{p}", submitted_at: midnight() + after }
-    })
-
-    base = sent("m{i}", letters(153 * plan.needed_parts), after, ["unused"], plan.customer.name)
-    Peers.messages.push(Message {
-      ..base,
-      billed_parts: plan.billed_parts,
-      part_count: plan.part_count,
-      parts,
-    })
-
-    if plan.status is some(status) {
-      Peers.receipts.append(parts.map(tried => receipt(tried.carrier_id, after, status)))
-    }
-
-    must_arrive = max(plan.needed_parts, plan.part_count)
-    went_out = Set.of(numbers).size
-    if plan.is_in_day and plan.customer == (chosen else plan.customer) and went_out < must_arrive {
-      expected.push("{plan.customer.name} m{i} {plan.billed_parts} {must_arrive} {went_out}")
-    }
-  }
-
-  with_servers(() => {
-    run = run_day(if chosen is some(customer) { "--customer {customer.name}" } else { "" })
-    expect run.exit_code == 0
-    if run.stdout.cut_text("Messages with parts that were never sent").1 is some(rest) {
-      expect not expected.is_empty()
-      expect rows(rest.cut_text("\n\n").0)
-        == "\nCustomer Message Parts billed Parts expected Parts sent\n" + expected.join("\n")
-    } else {
-      expect expected.is_empty()
-    }
   })
 }

@@ -68,6 +68,8 @@ pub fn m2_with(positions: [Int]) -> Message {
   Message { ..m2(), parts: positions.map(at => m2().parts[at]) }
 }
 
+pub type DrawnCustomer = duka | duka_kuu | shule_ya_msingi
+
 pub fn receipt(carrier_id: Str, after: Duration, status: Status = :delivered) -> Receipt {
   Receipt { carrier_id, submitted_at: midnight() + after, status }
 }
