@@ -1,13 +1,11 @@
-import ./samples { midnight, receipt, strange_receipt }
+import ./fake_http { answering, page_json }
+import ./samples { receipt, sample_day, strange_receipt }
 
 fn read_one(word: Str) -> List<Receipt> {
   item = `{"id":"7","submitted_at":"2027-01-08T01:00:00+03:00","status":"WORD"}`
-  body = `{"items":[` + item + `],"next":null}`
   carrier = Carrier { api: web.Client { site: web.site("https://carrier.example") } }
-  var http = web.FakeHttp { replies: [web.reply(200, body.replace("WORD", word))] }
-  with Http = edit http {
-    carrier.receipts([Period { start: midnight(), end: midnight() + 24h }])
-  }
+  var http = answering([page_json([item.replace("WORD", word)])])
+  with Http = edit http { carrier.receipts([sample_day()]) }
 }
 
 test "only DELIVRD means delivered" {

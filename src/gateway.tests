@@ -1,29 +1,22 @@
 import error
 import json
-import ./samples { midnight, sent }
+import ./fake_http { answering, page_json }
+import ./samples { sample_day, sent }
 import ./versions { Versions }
 
 fn page(messages: [Message], next: Str? = none) -> Text {
-  cursor = if next is some(given) { json.quote(given) } else { "null" }
-  `{"items":` + json.encode(messages) + `,"next":` + cursor + "}"
+  page_json(messages.map(message => json.encode(message)), next)
 }
 
 fn read(edit http: web.FakeHttp, days: Size = 1) -> List<Message> {
   gateway = Gateway { api: web.Client { site: web.site("https://gateway.example") } }
   listed = with Http = edit http {
-    gateway.messages(List.filled_by(days, day => Period {
-      start: midnight() + 24h * day,
-      end: midnight() + 24h * (day + 1),
-    }))
+    gateway.messages(List.filled_by(days, day => sample_day(later: day)))
   }
 
   var versions = Versions.new()
   versions.add_all(listed)
   versions.fullest
-}
-
-fn answering(bodies: [Text]) -> web.FakeHttp {
-  web.FakeHttp { replies: bodies.map(body => web.reply(200, body)) }
 }
 
 fn refusal(bodies: [Text]) -> Text {

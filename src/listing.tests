@@ -1,15 +1,10 @@
+import ./fake_http { answering, page_json }
 import ./message { Message }
-import ./samples { midnight, sent }
-
-fn answering(bodies: [Text]) -> web.FakeHttp {
-  web.FakeHttp { replies: bodies.map(body => web.reply(200, body)) }
-}
+import ./samples { sample_day, sent }
 
 fn read<T: Json + Copy + Owned>(edit http: web.FakeHttp) -> List<T> {
   api = web.Client { site: web.site("https://server.example") }
-  with Http = edit http {
-    read_all<T>(api, "/items", Period { start: midnight(), end: midnight() + 24h })
-  }
+  with Http = edit http { read_all<T>(api, "/items", sample_day()) }
 }
 
 // A page that has one item, or a run of pages that have none.
@@ -59,7 +54,7 @@ test "a list is read exactly if it says that it ends, with no hundred empty page
 
 // Why a page with these items is refused, as a list of messages.
 fn refusal(items: [Text]) -> Text {
-  var http = answering([`{"items":[` + items.join(",") + `],"next":null}`])
+  var http = answering([page_json(items)])
   _ = read<Message>(edit http) catch e { return e.operator_message() }
   "accepted"
 }
@@ -142,9 +137,8 @@ fn reply_for(setback: Setback) -> web.SendResult {
 fn read_after(answers: List<web.SendResult>) -> (Bool, Int) {
   var http = web.FakeHttp { replies: answers + [web.reply(200, `{"items":[7],"next":null}`)] }
   api = with_retries(web.Client { site: web.site("https://server.example") })
-  day = Period { start: midnight(), end: midnight() + 24h }
   items: List<Int>? = with Http = edit http {
-    read_all<Int>(api, "/items", day) catch _ { none }
+    read_all<Int>(api, "/items", sample_day()) catch _ { none }
   }
 
   (items == [7], http.sent.size)

@@ -1,7 +1,5 @@
 import ./billing { Price }
-import ./samples { gsm_tables, letters, sample_replacements, sent }
-import ./wording { TablesFile }
-import ./splitting { Capacity }
+import ./samples { gsm_tables, letters, sample_replacements, sent, small_tables }
 
 fn advice_for(text: Str, billed_parts: u16? = none, price: Price = 0.80) -> Rewording? {
   needed = gsm_tables().measure(text).parts
@@ -62,26 +60,19 @@ table Letter   | text: Str | replacement: Str | is_in_tables: Bool {
   deleted      | "ũ"       | ""               | false
 }
 
-fn small_tables() -> Tables {
-  Tables.new(TablesFile {
-    basic: "a",
-    extension: "|[€^",
-    gsm: Capacity { single: 7, per_part: 5 },
-    unicode: Capacity { single: 4, per_part: 3 },
-  })
-}
+fn model_tables() -> Tables { small_tables(extension: "|[€^") }
 
 fn Letter.is_listed(self) -> Bool { @replacement != @text }
 
-fn small_replacements() -> Replacements {
+fn model_replacements() -> Replacements {
   entries = Letter.all.filter(letter => letter.is_listed()).map(letter => {
     json.object().put("from", letter.text).put("to", letter.replacement).finish()
   })
 
-  replacements.parse("[{entries.join(",")}]", small_tables())
+  replacements.parse("[{entries.join(",")}]", model_tables())
 }
 
-// Writes out the ticket's three wordings, and takes the first of those with the fewest parts.
+// Writes out README.md's three wordings, and takes the first of those with the fewest parts.
 fn model(text: [Letter], billed: Int, price: Price) -> Rewording? {
   listed = Letter.all.filter(letter => letter.is_listed() and text.has(letter))
   choices: List<List<Letter>> = [[], listed.filter(letter => not letter.is_in_tables), listed]
@@ -92,7 +83,7 @@ fn model(text: [Letter], billed: Int, price: Price) -> Rewording? {
       .map(letter => if replaced.has(letter) { letter.replacement } else { letter.text })
       .join("")
     if replaced.is_empty() or not wording.is_empty() {
-      wordings.push((replaced, small_tables().measure(wording).parts))
+      wordings.push((replaced, model_tables().measure(wording).parts))
     }
   }
 
@@ -107,6 +98,6 @@ fn model(text: [Letter], billed: Int, price: Price) -> Rewording? {
 test "advice agrees with the model" (letters: List<Letter>, billed_parts: u8, price: Price) {
   text = letters.map(letter => letter.text).join("")
   message = Message { ..sent("m1", text, 1h, ["1"]), billed_parts, price_per_part: price }
-  expect advise(message, small_tables().measure(text).parts, small_replacements(), small_tables())
+  expect advise(message, model_tables().measure(text).parts, model_replacements(), model_tables())
     == model(letters, billed_parts, price)
 }

@@ -7,11 +7,22 @@ import ./matching { Receipt }
 import ./message { Message, PartNumber, SentPart }
 import ./period { Period }
 import ./replacements { Replacements }
+import ./splitting { Capacity }
 import ./wording { Tables, TablesFile }
 
 pub const gsm_json: [u8] = embed "../tables/gsm.json"
 
 pub fn gsm_tables() -> Tables { Tables.new(json.decode<TablesFile>(gsm_json)) }
+
+// These hold so little that short texts need several parts. Their only basic character is "a".
+pub fn small_tables(extension: Str) -> Tables {
+  Tables.new(TablesFile {
+    basic: "a",
+    extension,
+    gsm: Capacity { single: 7, per_part: 5 },
+    unicode: Capacity { single: 4, per_part: 3 },
+  })
+}
 
 pub const ready_replacements: [u8] = embed "../tables/gsm-replacements.json"
 
@@ -28,6 +39,12 @@ pub fn letters(count: Size) -> Text { "a".repeat(count) }
 // The start of 2027-01-08 in Kenya. The times below count from here.
 pub fn midnight() -> Moment {
   time.parse("2027-01-08T00:00:00+03:00") else panic("that's a time")
+}
+
+// That day, or one so many days later.
+pub fn sample_day(later: Int = 0) -> Period {
+  start = midnight() + 24h * later
+  Period { start, end: start + 24h }
 }
 
 // A message that was billed 0.80 for each of its parts, which were all submitted at once.
@@ -79,8 +96,7 @@ pub fn strange_receipt(carrier_id: Str, after: Duration, word: Str) -> Receipt {
 }
 
 pub fn audit_day(messages: [Message], receipts: [Receipt], listed: Replacements? = none) -> Audit {
-  day = Period { start: midnight(), end: midnight() + 24h }
-  audit.audit(day, messages, receipts, gsm_tables(), tolerance: 2m, replacements: listed)
+  audit.audit(sample_day(), messages, receipts, gsm_tables(), tolerance: 2m, replacements: listed)
 }
 
 // A day with each outcome, an overcharge, costly wording and a receipt that fits nothing.

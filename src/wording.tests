@@ -1,4 +1,4 @@
-import ./samples { gsm_tables, letters }
+import ./samples { gsm_tables, letters, small_tables }
 
 fn measure(text: Str) -> Measure { gsm_tables().measure(text) }
 
@@ -72,15 +72,6 @@ table Letter | text: Str | gsm_units: Str | unicode_units: Str {
   emoji      | "😀"      | "?"            | "<>"
 }
 
-fn small_tables() -> Tables {
-  Tables.new(TablesFile {
-    basic: "a",
-    extension: "€",
-    gsm: Capacity { single: 7, per_part: 5 },
-    unicode: Capacity { single: 4, per_part: 3 },
-  })
-}
-
 // Writes out the units, takes a part's worth at a time, and steps back from the middle of a pair.
 fn model_parts(text: [Letter]) -> Int {
   gsm_units = text.map(letter => letter.gsm_units).join("")
@@ -106,7 +97,7 @@ fn model_parts(text: [Letter]) -> Int {
 test "parts agree with the model, and replacing the blamed characters saves them all" (
   text: List<Letter>,
 ) {
-  measured = small_tables().measure(text.map(letter => letter.text).join(""))
+  measured = small_tables(extension: "€").measure(text.map(letter => letter.text).join(""))
   expect measured.parts == model_parts(text)
   expect measured.plain_parts == model_parts(text.map(_ => Letter.basic))
 

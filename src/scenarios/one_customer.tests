@@ -3,6 +3,7 @@ import json
 import system
 import server/scenarios { CommandResult, Peers, write_file }
 import ../delivery { Status }
+import ../fake_http { page_json }
 import ../message { Message }
 import ../report_rows { rows }
 import ../samples {
@@ -10,7 +11,7 @@ import ../samples {
   strange_receipt, worded,
 }
 import ./command { expect_stop, run_day, with_servers }
-import ./servers { page_json }
+import ./servers
 
 with scenarios, Peers = servers.with_sample_day()
 

@@ -1,9 +1,10 @@
 // Which pages and records are read, and which stop the run.
 import json
 import server/scenarios { Behavior, CommandResult, Peers, set_peer_behavior }
+import ../fake_http { page_json }
 import ../samples { m1, m2 }
 import ./command { expect_stop, json_member, run_day, with_servers }
-import ./servers { page_json, said }
+import ./servers { said }
 
 with scenarios, Peers = servers.with_sample_day()
 

@@ -6,7 +6,7 @@ import ./servers
 
 with scenarios, Peers = servers.with_sample_day()
 
-const small_tables = `
+const tables_json = `
   {"basic": "abEUR'. ", "extension": "€[",
    "gsm": {"single": 160, "per_part": 153}, "unicode": {"single": 70, "per_part": 67}}
   `
@@ -54,18 +54,18 @@ test "a missing setting is named, and ends the run with 2" {
 }
 
 test "the first fault in the options or the files is the one that's named" {
-  wide_parts = small_tables.replace(`"per_part": 67`, `"per_part": 71`)
-  no_extension = small_tables.replace(`"extension": "€[",`, "")
-  in_both = small_tables.replace(`"abEUR'. "`, `"abEUR'. ["`)
+  wide_parts = tables_json.replace(`"per_part": 67`, `"per_part": 71`)
+  no_extension = tables_json.replace(`"extension": "€[",`, "")
+  in_both = tables_json.replace(`"abEUR'. "`, `"abEUR'. ["`)
   basic = `[{"from": "a", "to": "b"}]`
   with_note = `[{"from": "’", "to": "'"}, {"from": "…", "to": "...", "note": "dots"}, {"from": "a", "to": "b"}]`
   (tables, file, options, error) = each(
     (wide_parts[..], basic, "", "per_part"),
     (no_extension[..], basic, "", "extension"),
     (in_both[..], basic, "--replacements replacements.json", "U+005B"),
-    (small_tables, with_note, "--replacements replacements.json", "U+2026"),
-    (small_tables, basic, "--replacements replacements.json --customer=-x", "U+0061"),
-    (small_tables, basic, "--customer duka --customer ''", "empty"),
+    (tables_json, with_note, "--replacements replacements.json", "U+2026"),
+    (tables_json, basic, "--replacements replacements.json --customer=-x", "U+0061"),
+    (tables_json, basic, "--customer duka --customer ''", "empty"),
   )
   with_servers(without: "GATEWAY_URL", () => {
     write_file("tables.json", tables)
@@ -99,7 +99,7 @@ test "a bad replacement is named by its code, before the servers' settings are l
     (`[{"from": "’’", "to": ""}]`, `replacement 1: "from" must be one character`),
   )
   with_servers(without: "GATEWAY_URL", () => {
-    write_file("tables.json", small_tables)
+    write_file("tables.json", tables_json)
     write_file("replacements.json", file)
     expect run_command("2027-01-08 --tables tables.json --replacements replacements.json")
       == CommandResult { exit_code: 2, stderr: "whole-text: {error}\n" }
@@ -125,7 +125,7 @@ test "an empty name is refused before either file is read" {
   has_files = each(true, false)
   with_servers(() => {
     if has_files {
-      write_file("tables.json", small_tables)
+      write_file("tables.json", tables_json)
       write_file("replacements.json", `[{"from": "a", "to": "b"}]`)
     }
 
@@ -137,14 +137,14 @@ test "an empty name is refused before either file is read" {
 
 test "a name with U+FFFD is refused before either file is read, and one with a whole emoji isn't" {
   (tables, options, error) = each(
-    (small_tables, "--customer duka\u{fffd}", "U+FFFD"),
+    (tables_json, "--customer duka\u{fffd}", "U+FFFD"),
     (
-      small_tables,
+      tables_json,
       "--json --replacements replacements.json --customer 'Umoja \u{fffd} Sacco'",
       "U+FFFD",
     ),
     ("\{", "--customer=\u{fffd}", "U+FFFD"),
-    (small_tables, "--customer duka🎉 --replacements replacements.json", "U+0061"),
+    (tables_json, "--customer duka🎉 --replacements replacements.json", "U+0061"),
   )
   with_servers(() => {
     write_file("tables.json", tables)
@@ -162,7 +162,7 @@ test "a customer's report is refused for what any other would be" {
     ("--customer --json", "needs a value"),
   )
   with_servers(() => {
-    write_file("tables.json", small_tables)
+    write_file("tables.json", tables_json)
     write_file("replacements.json", `[{"from": "a", "to": "b"}]`)
     run = run_command("2027-01-08 --tables tables.json {options}")
     expect run is CommandResult { exit_code: 2, stdout: "", .. }

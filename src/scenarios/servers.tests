@@ -3,6 +3,7 @@ import json
 import time
 import server/scenarios { FakeResponse, PeerRequest, Peers }
 import ../delivery { Status }
+import ../fake_http { page_json }
 import ../matching { Receipt }
 import ../message { Message }
 import ../period { Period }
@@ -39,11 +40,6 @@ pub fn said(id: Str, word: Str, after: Duration = 10h) -> Text {
 fn receipt_json(listed: Receipt) -> Text {
   word = listed.unknown_word else carrier_word(listed.status)
   said(listed.carrier_id, word, listed.submitted_at - midnight())
-}
-
-pub fn page_json(items: [Text], next: Str? = none) -> Text {
-  cursor = if next is some(given) { json.quote(given) } else { "null" }
-  `{"items":[` + items.join(",") + `],"next":` + cursor + "}"
 }
 
 fn page(items: [Text], request: PeerRequest) -> FakeResponse {

@@ -2,12 +2,13 @@
 import json
 import server/scenarios { CommandResult, Peers }
 import ../delivery { Status }
+import ../fake_http { page_json }
 import ../message { Message }
 import ../report_rows { rows }
 import ../samples { audit_day, m1, m2, midnight, receipt }
 import ../text_report
 import ./command { json_member, run_day, with_servers }
-import ./servers { page_json, said }
+import ./servers { said }
 
 with scenarios, Peers = servers.with_sample_day()
 
