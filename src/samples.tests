@@ -70,6 +70,12 @@ pub fn sent(
   }
 }
 
+// The message, with one of its tries submitted at another time.
+pub fn with_try_at(take message: Message, after: Duration, position: Size = 0) -> Message {
+  message.parts[position].submitted_at = midnight() + after
+  message
+}
+
 // A message of duka's, which was cut into and billed for the parts that it needs.
 pub fn worded(id: Str, text: Str) -> Message {
   parts = gsm_tables().measure(text).parts

@@ -3,7 +3,7 @@ import json
 import time
 import server/scenarios { CommandResult, Peers }
 import ../message { Message }
-import ../samples { m1, m2, midnight, receipt, sent }
+import ../samples { m1, m2, midnight, receipt, sent, with_try_at }
 import ./command { expect_stop, run_day, sample_report, with_servers }
 import ./servers { Latecomer }
 
@@ -12,8 +12,7 @@ with scenarios, Peers = servers.with_sample_day()
 // ## Finding its receipts and its rivals
 
 test "a part that was held for days is still settled, and its rivals are still seen" {
-  var held = sent("held", "hi", 23h, ["1"])
-  held.parts[0].submitted_at = midnight() + 80h
+  held = with_try_at(sent("held", "hi", 23h, ["1"]), 80h)
   Peers.messages = [held]
   Peers.receipts = [receipt("1", 80h + 1m)]
   with_servers(() => {
@@ -27,8 +26,7 @@ test "a part that was held for days is still settled, and its rivals are still s
 }
 
 test "a part that's dated long before its message was accepted is still settled" {
-  var early = sent("early", "hi", 1h, ["1"])
-  early.parts[0].submitted_at = midnight() - 30h
+  early = with_try_at(sent("early", "hi", 1h, ["1"]), -30h)
   Peers.messages = [early]
   Peers.receipts = [receipt("1", -30h - 1m)]
   with_servers(() => {
@@ -41,8 +39,7 @@ test "a part that's dated long before its message was accepted is still settled"
 
 test "a receipt and a rival are seen even at the far edge of what's first asked for" {
   (edge, outward) = each((-1h, -2m), (25h - 1ms, 2m))
-  var ours = sent("ours", "hi", 12h, ["1"])
-  ours.parts[0].submitted_at = midnight() + edge
+  ours = with_try_at(sent("ours", "hi", 12h, ["1"]), edge)
   Peers.messages = [ours]
   Peers.receipts = [receipt("1", edge + outward)]
   with_servers(() => {
@@ -56,8 +53,7 @@ test "a receipt and a rival are seen even at the far edge of what's first asked 
 test "a message that's sent during the run can't lend its receipt to an earlier one" {
   // A part that was held makes the command read both servers a second time, for two spans.
   (submitted, calls) = each((12h, 2), (80h, 6))
-  var ours = sent("ours", "hi", 12h, ["1"])
-  ours.parts[0].submitted_at = midnight() + submitted
+  ours = with_try_at(sent("ours", "hi", 12h, ["1"]), submitted)
   Peers.messages = [ours]
   Peers.receipts = []
   Peers.latecomer = Latecomer {
@@ -76,8 +72,7 @@ test "a message that's sent during the run can't lend its receipt to an earlier 
 
 test "a part that's far from its day doesn't have all the days between read" {
   away = each(24h * 50, 24h * -365 * 57)
-  var far = sent("far", "hi", 12h, ["1"])
-  far.parts[0].submitted_at = midnight() + away
+  far = with_try_at(sent("far", "hi", 12h, ["1"]), away)
   Peers.messages = [far]
   Peers.receipts = [receipt("1", away)]
   with_servers(() => {
@@ -87,8 +82,7 @@ test "a part that's far from its day doesn't have all the days between read" {
 }
 
 test "a receipt isn't read twice when a wide tolerance makes two spans overlap" {
-  var held = sent("held", "hi", 23h, ["1"])
-  held.parts[0].submitted_at = midnight() + 28h
+  held = with_try_at(sent("held", "hi", 23h, ["1"]), 28h)
   Peers.messages = [held]
   Peers.receipts = [receipt("9", 23h)]
   with_servers(() => {
@@ -106,8 +100,7 @@ test "wherever the parts lie, they're settled, and only the hours around them ar
   Peers.messages = []
   Peers.receipts = []
   for i, away in minutes {
-    var message = sent("m{i}", "hi", 12h, ["{i}"])
-    message.parts[0].submitted_at = midnight() + 1m * away
+    message = with_try_at(sent("m{i}", "hi", 12h, ["{i}"]), 1m * away)
     Peers.messages.push(message)
     Peers.receipts.push(receipt("{i}", 1m * away))
   }
@@ -126,12 +119,13 @@ test "wherever the parts lie, they're settled, and only the hours around them ar
 
 // ## Times that RFC 3339 can't write
 
-fn at_time(text: Str) -> Moment { time.parse(text) else panic("that's a time") }
+// How long after the start of the sample day that is.
+fn time_until(text: Str) -> Duration { (time.parse(text) else panic("that's a time")) - midnight() }
 
 test "a part at the very end of 9999, or the start of year 0, stops the run and is named" {
-  var far = Message { ..m1(), id: each("m1", "m1\u{1b}[2J\n") }
-  far.parts[0].submitted_at = at_time(each("9999-12-31T23:59:59Z", "0000-01-01T00:00:00Z"))
-  Peers.messages = [m2(), far]
+  far = Message { ..m1(), id: each("m1", "m1\u{1b}[2J\n") }
+  away = time_until(each("9999-12-31T23:59:59Z", "0000-01-01T00:00:00Z"))
+  Peers.messages = [m2(), with_try_at(far, away)]
   with_servers(() => {
     run = run_day()
     expect_stop(run, ["m1"])
@@ -142,22 +136,19 @@ test "a part at the very end of 9999, or the start of year 0, stops the run and 
 test "a part is settled if the times around it can just be written" {
   // The gateway is asked for an hour and twice the tolerance on each side of it.
   (last_good, outward) = each(("9999-12-31T22:55:59.999999Z", 1us), ("0000-01-01T01:04:00Z", -1us))
-  var far = m1()
-  far.parts[0].submitted_at = at_time(last_good)
+  far = with_try_at(m1(), time_until(last_good))
   Peers.messages = [far]
-  Peers.receipts = [receipt("a1", at_time(last_good) - midnight())]
+  Peers.receipts = [receipt("a1", time_until(last_good))]
   with_servers(() => {
     expect run_day("--messages").stdout.contains("m1       whole")
 
-    far.parts[0].submitted_at += outward
-    Peers.messages = [far]
+    Peers.messages = [with_try_at(far, time_until(last_good) + outward)]
     expect_stop(run_day(), ["m1"])
   })
 }
 
 test "such a part does no harm if its message is another day's" {
-  var far = sent("far", "hi", -1m, ["1"])
-  far.parts[0].submitted_at = at_time("9999-12-31T23:59:59Z")
+  far = with_try_at(sent("far", "hi", -1m, ["1"]), time_until("9999-12-31T23:59:59Z"))
   Peers.messages.push(far)
   with_servers(() => {
     expect run_day() == CommandResult { stdout: sample_report() }

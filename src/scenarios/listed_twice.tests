@@ -2,7 +2,7 @@
 import server/scenarios { CommandResult, Peers }
 import ../message { Message }
 import ../report_rows { rows }
-import ../samples { audit_day, m2, m2_with, receipt }
+import ../samples { audit_day, m2, m2_with, receipt, with_try_at }
 import ../text_report
 import ./command { expect_stop, run_day, with_servers }
 import ./servers
@@ -28,11 +28,7 @@ test "two listings that each have a part that the other lacks stop the run" {
 }
 
 // The gateway is asked for the day, and then for the day again and for the 20th.
-fn m2_held() -> Message {
-  var held = m2()
-  held.parts[1].submitted_at += 24h * 12
-  held
-}
+fn m2_held() -> Message { with_try_at(m2(), 10h + 24h * 12, position: 1) }
 
 test "a message that's listed alike for two stretches of time is whole" {
   Peers.messages = [m2_held()]

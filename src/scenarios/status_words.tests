@@ -5,7 +5,7 @@ import ../delivery { Status }
 import ../fake_http { page_json }
 import ../message { Message }
 import ../report_rows { rows }
-import ../samples { audit_day, m1, m2, midnight, receipt }
+import ../samples { audit_day, m1, m2, midnight, receipt, with_try_at }
 import ../text_report
 import ./command { json_member, run_day, with_servers }
 import ./servers { said }
@@ -52,8 +52,7 @@ test "strange words settle nothing, and are counted by word" {
 }
 
 test "a strange word after midnight is counted if it fits a part of the day's messages" {
-  var late = Message { ..m1(), accepted_at: midnight() + 24h - 1s }
-  late.parts[0].submitted_at = midnight() + 24h + 5s
+  late = with_try_at(Message { ..m1(), accepted_at: midnight() + 24h - 1s }, 24h + 5s)
   Peers.messages = [late]
   Peers.carrier_says([said("a1", "FAILED", 24h + 5s)])
   with_servers(() => {
