@@ -1,8 +1,6 @@
-import error
 import json
 import ./fake_http { answering, page_json }
 import ./samples { sample_day, sent }
-import ./versions { Versions }
 
 fn page(messages: [Message], next: Str? = none) -> Text {
   page_json(messages.map(message => json.encode(message)), next)
@@ -10,13 +8,9 @@ fn page(messages: [Message], next: Str? = none) -> Text {
 
 fn read(edit http: web.FakeHttp, days: Size = 1) -> List<Message> {
   gateway = Gateway { api: web.Client { site: web.site("https://gateway.example") } }
-  listed = with Http = edit http {
+  with Http = edit http {
     gateway.messages(List.filled_by(days, day => sample_day(later: day)))
   }
-
-  var versions = Versions.new()
-  versions.add_all(listed)
-  versions.fullest
 }
 
 fn refusal(bodies: [Text]) -> Text {
@@ -25,31 +19,32 @@ fn refusal(bodies: [Text]) -> Text {
   "accepted"
 }
 
-test "every page is read, even past an empty one, and a message on two pages counts once" {
+test "every page is read, even past an empty one, and a message on two pages is returned twice" {
   a = sent("a", "hi", 1h, ["1"])
   b = sent("b", "hi", 2h, ["2"])
   var http = answering([page([a], "x&y"), page([], "z"), page([a, b])])
-  expect read(edit http) == [a, b]
+  expect read(edit http) == [a, a, b]
   expect http.sent[1].url.ends_with("&cursor=x%26y")
 }
 
-test "pages that never end, or that disagree about a message, are refused" {
+test "pages that never end are refused" {
   expect refusal([page([], "x"), page([], "y"), page([], "x")]).contains("circle")
-  expect refusal([page([sent("a", "hi", 1h, ["1"]), sent("a", "ho", 1h, ["1"])])])
-    .contains("two versions of message a")
 }
 
-test "a message that gains a part between the lists for two periods counts once" {
+test "the lists for two periods are joined, with each listing as it came" {
   later = sent("a", "hi", 1h, ["1", "2"])
   earlier = Message { ..later, parts: [later.parts[0]] }
   b = sent("b", "hi", 25h, ["3"])
   var http = answering([page([earlier]), page([later, b])])
-  expect read(edit http, days: 2) == [later, b]
+  expect read(edit http, days: 2) == [earlier, later, b]
 }
 
-test "two messages with one id are refused, even from the lists for two periods" {
-  var http = answering([page([sent("a", "hi", 1h, ["1"])]), page([sent("a", "hi", 25h, ["1"])])])
-  expect read(edit http, days: 2) fails error.Error { .. }
+test "two messages with one id are both returned, from one page or from two lists" {
+  first = sent("a", "hi", 1h, ["1"])
+  reworded = sent("a", "ho", 1h, ["1"])
+  next_day = sent("a", "hi", 25h, ["1"])
+  var http = answering([page([first, reworded]), page([next_day])])
+  expect read(edit http, days: 2) == [first, reworded, next_day]
 }
 
 test "a message that makes no sense is refused" {

@@ -23,6 +23,26 @@ test "the fuller listing is used, in the place of the first" {
     == [with_parts(more), other]
 }
 
+test "a message counts once if it's listed alike, or has gained its second part" {
+  a = sent("a", "hi", 1h, ["1"])
+  b = sent("b", "hi", 2h, ["2"])
+  expect fullest_of([a, a, b]) == [a, b]
+
+  later = sent("a", "hi", 1h, ["1", "2"])
+  earlier = Message { ..later, parts: [later.parts[0]] }
+  expect fullest_of([earlier, later, b]) == [later, b]
+}
+
+fn refusal(listings: [Message]) -> Text {
+  _ = fullest_of(listings) catch e { return e.operator_message() }
+  "accepted"
+}
+
+test "two messages with one id are refused, and the id is named" {
+  other = each(sent("a", "ho", 1h, ["1"]), sent("a", "hi", 25h, ["1"]))
+  expect refusal([sent("a", "hi", 1h, ["1"]), other]).contains("two versions of message a")
+}
+
 test "parts that were changed, dropped or only reordered are refused" {
   (a, b) = each(("x", "y"), ("x", "yz"), ("xx", "xy"), ("xx", "xyz"), ("xy", "yx"))
   expect fullest_of([with_parts(a), with_parts(b)]) fails error.Error { .. }
