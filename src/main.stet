@@ -11,6 +11,7 @@ import system
 import time
 import ./audit { Audit }
 import ./carrier
+import ./code_points
 import ./gateway
 import ./gathering
 import ./json_report
@@ -50,7 +51,7 @@ type Failure = server_failed(Text) | bad_setup(Text) | output_lost(Text)
 fn read_tables(file: Path) -> Tables {
   listed = settings.json_file<TablesFile>(file) catch e { fail Failure.bad_setup("{e}") }
   Tables.new(listed) catch e {
-    fail Failure.bad_setup("{text_report.describe(e.character)} is in both of the character tables")
+    fail Failure.bad_setup("{code_points.describe(e.character)} is in both of the character tables")
   }
 }
 
@@ -61,7 +62,7 @@ fn read_replacements(file: Path, tables: Tables) -> Replacements {
       json.Error(reason) => "the replacements aren't a JSON list: {reason}"
       BadEntry(bad) => {
         named: Text = if bad.character is some(from) {
-          " ({text_report.describe(from)})"
+          " ({code_points.describe(from)})"
         } else {
           ""
         }

@@ -2,6 +2,7 @@
 // `unicode.format_table`, which makes it safe to show in a terminal.
 import unicode { Align }
 import ./audit { Audit, CarrierNotes }
+import ./code_points { describe }
 import ./delivery
 import ./judging { Finding }
 import ./savings { Tally }
@@ -83,12 +84,6 @@ fn unsent_parts(findings: [Finding]) -> Text? {
     2,
     rows,
   )
-}
-
-// The code comes first, since many costly characters are invisible or look like cheap ones.
-pub fn describe(character: Char) -> Text {
-  code = "U+{Int(character).hex(4).upper_ascii()}"
-  if character.is_unsafe_to_print() { code } else { "{code} {character}" }
 }
 
 fn costly_characters(customers: [Customer]) -> Text {

@@ -176,8 +176,3 @@ test "nor can a status word, and it can't add a line" {
   report = audit_day([], [strange_receipt("1", 1h, "\u{1b}[2J\nA\u{202e}")])
   expect has_row(write(report, lists_messages: false), "\u{fffd}[2J\u{fffd}A\u{fffd} 1")
 }
-
-test describe {
-  'ũ'      => "U+0169 ũ"
-  '\u{1b}' => "U+001B"
-}
