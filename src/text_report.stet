@@ -11,12 +11,31 @@ import ./unknown_words { UnknownStatus }
 
 type Row = List<Text>
 
-// The first `word_columns` are aligned left, and the rest, which hold numbers, right.
-fn section(title: Str, headings: Row, word_columns: Size, rows: List<Row>) -> Text {
-  if rows.is_empty() { return "{title}: none\n" }
-  alignments =
-    List.filled_by(headings.size, i => if i < word_columns { Align.left } else { Align.right })
-  "{title}\n{unicode.format_table([headings] + rows, alignments)}"
+// One table of the report. Its columns of words come first, and are aligned left. Its columns of
+// numbers are aligned right.
+data Section {
+  title: Text,
+  word_columns: List<Text>,
+  number_columns: List<Text>,
+  rows: List<Row>,
+  if_empty: IfEmpty = :say_none,
+}
+
+type IfEmpty = say_none | leave_out
+
+fn Section.add_to(take self, edit paragraphs: List<Text>) {
+  if @rows.is_empty() {
+    match @if_empty {
+      :say_none => paragraphs.push("{@title}: none\n")
+      :leave_out => {}
+    }
+
+    return
+  }
+
+  alignments = @word_columns.map(_ => Align.left) + @number_columns.map(_ => Align.right)
+  headings = @word_columns + @number_columns
+  paragraphs.push("{@title}\n{unicode.format_table([headings] + @rows, alignments)}")
 }
 
 fn totals_row(name: Str, totals: Totals) -> Row {
@@ -33,20 +52,19 @@ fn totals_row(name: Str, totals: Totals) -> Row {
   ]
 }
 
-fn deliveries(customers: [Customer], all: Totals) -> Text {
-  section(
-    "Deliveries and charges (KES)",
-    [
-      "Customer", "Messages", "Whole", "Partial", "Failed", "Unresolved", "Billed", "Overcharge",
-      "Wording",
+fn deliveries(customers: [Customer], all: Totals) -> Section {
+  Section {
+    title: "Deliveries and charges (KES)",
+    word_columns: ["Customer"],
+    number_columns: [
+      "Messages", "Whole", "Partial", "Failed", "Unresolved", "Billed", "Overcharge", "Wording",
     ],
-    word_columns: 1,
     rows: customers.map(customer => totals_row(customer.name, customer.totals))
       + [totals_row("(all)", all)],
-  )
+  }
 }
 
-fn overcharges(findings: [Finding]) -> Text {
+fn overcharges(findings: [Finding]) -> Section {
   rows: List<Row> = findings.filter(finding => finding.charges.overcharge > 0).map(finding => [
     finding.customer,
     finding.id,
@@ -54,15 +72,15 @@ fn overcharges(findings: [Finding]) -> Text {
     "{finding.needed_parts}",
     "{finding.charges.overcharge}",
   ])
-  section(
-    "Overcharges",
-    ["Customer", "Message", "Parts billed", "Parts needed", "Overcharge"],
-    2,
+  Section {
+    title: "Overcharges",
+    word_columns: ["Customer", "Message"],
+    number_columns: ["Parts billed", "Parts needed", "Overcharge"],
     rows,
-  )
+  }
 }
 
-fn unsent_parts(findings: [Finding]) -> Text? {
+fn unsent_parts(findings: [Finding]) -> Section {
   var rows = List<Row>()
   for finding in findings {
     sent = delivery.count_sent(finding.attempts, finding.expected_parts)
@@ -77,16 +95,16 @@ fn unsent_parts(findings: [Finding]) -> Text? {
     }
   }
 
-  if rows.is_empty() { return none }
-  section(
-    "Messages with parts that were never sent",
-    ["Customer", "Message", "Parts billed", "Parts expected", "Parts sent"],
-    2,
+  Section {
+    title: "Messages with parts that were never sent",
+    word_columns: ["Customer", "Message"],
+    number_columns: ["Parts billed", "Parts expected", "Parts sent"],
     rows,
-  )
+    if_empty: :leave_out,
+  }
 }
 
-fn costly_characters(customers: [Customer]) -> Text {
+fn costly_characters(customers: [Customer]) -> Section {
   var rows = List<Row>()
   for customer in customers {
     for cost in customer.costly_characters {
@@ -94,7 +112,12 @@ fn costly_characters(customers: [Customer]) -> Text {
     }
   }
 
-  section("Characters that cost extra", ["Customer", "Character", "Messages", "Wording"], 2, rows)
+  Section {
+    title: "Characters that cost extra",
+    word_columns: ["Customer", "Character"],
+    number_columns: ["Messages", "Wording"],
+    rows,
+  }
 }
 
 fn describe_all(characters: [Char]) -> Text { characters.map(describe).join(", ") }
@@ -112,14 +135,12 @@ fn tally_row(name: Str, characters: Str, tally: Tally) -> Row {
   [name, characters, "{tally.messages}", "{tally.amount}"]
 }
 
-// A table of advice, with the rows that `tallies_of` gives for each customer, and then their total.
-fn advice(
-  title: Str,
-  headings: Row,
+// The rows that `tallies_of` gives for each customer, and then their total.
+fn advice_rows(
   customers: [Customer],
   tallies_of: fn(Customer) -> List<Tally>?,
   describe_characters: fn([Char]) -> Text,
-) -> Text {
+) -> List<Row> {
   var rows = List<Row>(), all = Tally { characters: [], messages: 0, amount: 0 }
   for customer in customers {
     for tally in tallies_of(customer) else panic("advice was asked for") {
@@ -130,10 +151,28 @@ fn advice(
   }
 
   if not rows.is_empty() { rows.push(tally_row("(all)", "", all)) }
-  section(title, headings, 2, rows)
+  rows
 }
 
-fn messages(findings: [Finding]) -> Text {
+fn rewording_savings(customers: [Customer]) -> Section {
+  Section {
+    title: "What rewording would save",
+    word_columns: ["Customer", "Replace together"],
+    number_columns: ["Messages", "Saving"],
+    rows: advice_rows(customers, customer => customer.savings, describe_all),
+  }
+}
+
+fn unreplaced_characters(customers: [Customer]) -> Section {
+  Section {
+    title: "Characters that have no replacement",
+    word_columns: ["Customer", "Characters"],
+    number_columns: ["Messages", "Wording left"],
+    rows: advice_rows(customers, customer => customer.unreplaced, describe_first_few),
+  }
+}
+
+fn messages(findings: [Finding]) -> Section {
   rows: List<Row> = findings.map(finding => [
     finding.customer,
     finding.id,
@@ -142,12 +181,22 @@ fn messages(findings: [Finding]) -> Text {
     "{finding.delivered_parts}/{finding.expected_parts}",
     "{finding.charges.wording_cost}",
   ])
-  section("Messages", ["Customer", "Message", "Outcome", "Encoding", "Arrived", "Wording"], 4, rows)
+  Section {
+    title: "Messages",
+    word_columns: ["Customer", "Message", "Outcome", "Encoding"],
+    number_columns: ["Arrived", "Wording"],
+    rows,
+  }
 }
 
-fn unknown_statuses(entries: [UnknownStatus]) -> Text {
-  rows: List<Row> = entries.map(entry => [entry.status, "{entry.receipts}"])
-  section("Status words that weren't understood", ["Word", "Receipts"], 1, rows)
+fn status_words(entries: [UnknownStatus]) -> Section {
+  Section {
+    title: "Status words that weren't understood",
+    word_columns: ["Word"],
+    number_columns: ["Receipts"],
+    rows: entries.map(entry => [entry.status, "{entry.receipts}"]),
+    if_empty: :leave_out,
+  }
 }
 
 fn unused_receipts(notes: CarrierNotes) -> Text {
@@ -160,41 +209,22 @@ fn unused_receipts(notes: CarrierNotes) -> Text {
 
 pub fn write(report: Audit, lists_messages: Bool) -> Text {
   customers = summary.by_customer(report.findings, report.replacements)
-  var sections: List<Text> = [
-    deliveries(customers, summary.totals(report.findings)),
-    overcharges(report.findings),
-  ]
-  if unsent_parts(report.findings) is some(unsent) { sections.push(unsent) }
-  sections.push(costly_characters(customers))
+
+  var paragraphs = List<Text>()
+  deliveries(customers, summary.totals(report.findings)).add_to(edit paragraphs)
+  overcharges(report.findings).add_to(edit paragraphs)
+  unsent_parts(report.findings).add_to(edit paragraphs)
+  costly_characters(customers).add_to(edit paragraphs)
   if report.replacements is not none {
-    sections.push(
-      advice(
-        "What rewording would save",
-        ["Customer", "Replace together", "Messages", "Saving"],
-        customers,
-        customer => customer.savings,
-        describe_all,
-      )
-    )
-    sections.push(
-      advice(
-        "Characters that have no replacement",
-        ["Customer", "Characters", "Messages", "Wording left"],
-        customers,
-        customer => customer.unreplaced,
-        describe_first_few,
-      )
-    )
+    rewording_savings(customers).add_to(edit paragraphs)
+    unreplaced_characters(customers).add_to(edit paragraphs)
   }
 
-  if lists_messages { sections.push(messages(report.findings)) }
+  if lists_messages { messages(report.findings).add_to(edit paragraphs) }
   if report.carrier_notes is some(notes) {
-    if not notes.unknown_statuses.is_empty() {
-      sections.push(unknown_statuses(notes.unknown_statuses))
-    }
-
-    sections.push(unused_receipts(notes))
+    status_words(notes.unknown_statuses).add_to(edit paragraphs)
+    paragraphs.push(unused_receipts(notes))
   }
 
-  sections.join("\n")
+  paragraphs.join("\n")
 }
