@@ -23,11 +23,12 @@ pub data Customer {
   name: Text,
   totals: Totals,
   costly_characters: List<CostlyCharacter>,
-  savings: List<Tally>?,  // these two are none if no advice was asked for
-  unreplaced: List<Tally>?,
+  savings: List<Tally>,  // these two are empty if no advice was asked for
+  unreplaced: List<Tally>,
 }
 
-pub Customer is Json
+pub Totals is Json
+pub CostlyCharacter is Json
 
 // Each column counts the messages with that outcome, and each amount is the sum of theirs.
 pub spec fn adds_up(totals: Totals, findings: [Finding]) -> Bool {
@@ -148,7 +149,8 @@ pub spec fn has_each_customer(customers: [Customer], findings: [Finding]) -> Boo
     }
 }
 
-// The customer has rows of advice exactly if that was asked for, made of their own messages.
+// The customer's rows of advice are made of their own messages. There are none unless it was asked
+// for.
 pub spec fn has_advice(
   customer: Customer,
   findings: [Finding],
@@ -157,11 +159,9 @@ pub spec fn has_advice(
   opaque
   own = findings.filter(finding => finding.customer == customer.name)
   match replacements {
-    none => customer.savings is none and customer.unreplaced is none
-    some(listed) => customer.savings is some(saved)
-      and savings.are_savings(saved, own)
-      and customer.unreplaced is some(left)
-      and savings.are_unreplaced(left, own, listed)
+    none => customer.savings.is_empty() and customer.unreplaced.is_empty()
+    some(listed) => savings.are_savings(customer.savings, own)
+      and savings.are_unreplaced(customer.unreplaced, own, listed)
   }
 }
 
@@ -176,12 +176,17 @@ pub fn by_customer(findings: [Finding], replacements: Replacements? = none) -> L
 
   groups = findings.group_by(finding => finding.customer)
   var customers = groups.map((name, own) => {
+    (saved, unreplaced): (List<Tally>, List<Tally>) = match replacements {
+      none => ([], [])
+      some(listed) => (savings.saved(own), savings.unreplaced(own, listed))
+    }
+
     Customer {
       name,
       totals: totals(own),
       costly_characters: costly_characters(own),
-      savings: replacements.map(_ => savings.saved(own)),
-      unreplaced: replacements.map(listed => savings.unreplaced(own, listed)),
+      savings: saved,
+      unreplaced,
     }
   })
 

@@ -138,12 +138,12 @@ fn tally_row(name: Str, characters: Str, tally: Tally) -> Row {
 // The rows that `tallies_of` gives for each customer, and then their total.
 fn advice_rows(
   customers: [Customer],
-  tallies_of: fn(Customer) -> List<Tally>?,
+  tallies_of: fn(Customer) -> List<Tally>,
   describe_characters: fn([Char]) -> Text,
 ) -> List<Row> {
   var rows = List<Row>(), all = Tally { characters: [], messages: 0, amount: 0 }
   for customer in customers {
-    for tally in tallies_of(customer) else panic("advice was asked for") {
+    for tally in tallies_of(customer) {
       rows.push(tally_row(customer.name, describe_characters(tally.characters), tally))
       all.messages += tally.messages
       all.amount += tally.amount
