@@ -83,8 +83,8 @@ pub fn audit(
     undoubted_is_whole(result.findings[k], m, messages, receipts, tables, tolerance)
   }
 
-  submissions = pooling.pool(messages)
-  matched = matching.attach(receipts, submissions, tolerance)
+  pool = pooling.pool_tries(messages)
+  matched = matching.attach(receipts, pool, tolerance)
 
   var report = Audit { replacements }, first = 0
   for m, message in messages {
@@ -100,12 +100,12 @@ pub fn audit(
       is_advised(report.findings[k], messages[at], tables, replacements)
     }
 
-    states = matched.states[first..first + message.parts.size]
+    states = matched.states[first..first + message.tries.size]
     prove every p, state in states { is_settled(state, m, p, messages, receipts, tolerance) } by {
-      pooling.states_agree(state, m, p, messages, submissions, receipts, matched.matches, tolerance)
+      pooling.states_agree(state, m, p, messages, pool, receipts, matched.matches, tolerance)
     }
 
-    first += message.parts.size
+    first += message.tries.size
     if period.has(message.accepted_at) {
       finding = judge(message, states, tables, replacements)
       prove is_finding(finding, m, messages, receipts, tables, tolerance)
@@ -115,14 +115,7 @@ pub fn audit(
 
   var notes = CarrierNotes {}
   for i, receipt in receipts {
-    proof pooling.match_agrees(
-      matched.matches[i],
-      receipt,
-      messages,
-      submissions,
-      receipts,
-      tolerance,
-    )
+    proof pooling.match_agrees(matched.matches[i], receipt, messages, pool, receipts, tolerance)
     if not period.has(receipt.submitted_at) { continue }
     match matched.matches[i] {
       :only(_) => {}
@@ -131,8 +124,7 @@ pub fn audit(
     }
   }
 
-  notes.unknown_statuses =
-    unknown_words.count_each(period, messages, submissions, receipts, tolerance)
+  notes.unknown_statuses = unknown_words.count_each(period, messages, pool, receipts, tolerance)
   report.carrier_notes = notes
   report
 }

@@ -1,6 +1,6 @@
 import ./billing { Charges }
 import ./delivery { Status }
-import ./message { SentPart }
+import ./message { ListedTry }
 import ./samples { audit_day, letters, midnight, receipt, sent }
 
 test "each message gets its own parts' receipts" {
@@ -45,9 +45,9 @@ test "only the period's own stray receipts are reported" {
 
 // A message of one part, which got the same identifier each time that it was submitted.
 fn tried_at(times: [Duration]) -> Message {
-  parts =
-    times.map(time => SentPart { number: 1, carrier_id: "1", submitted_at: midnight() + time })
-  Message { ..sent("m1", "hi", 1h, ["1"]), parts }
+  tries =
+    times.map(time => ListedTry { number: 1, carrier_id: "1", submitted_at: midnight() + time })
+  Message { ..sent("m1", "hi", 1h, ["1"]), tries }
 }
 
 test "a part that's sent again under the same identifier doesn't lose its delivery receipt" {

@@ -7,7 +7,7 @@ fn state_of(statuses: [Status]) -> State {
 // The outcome of a message whose parts were each submitted once.
 fn outcome_of(states: [State]) -> Outcome {
   outcome(
-    List.filled_by(states.size, i => Attempt { number: i + 1, state: states[i] }),
+    List.filled_by(states.size, i => ReportedTry { number: i + 1, state: states[i] }),
     states.size,
   )
 }
@@ -36,10 +36,10 @@ test "until then it's unresolved" {
 }
 
 test "a part that's sent again arrives if either try does, and can't stand in for another" {
-  failed = Attempt { number: 1, state: :failed }
-  delivered = Attempt { number: 1, state: :delivered }
+  failed = ReportedTry { number: 1, state: :failed }
+  delivered = ReportedTry { number: 1, state: :delivered }
   expect outcome([failed, delivered], 1) == :whole
-  expect outcome([failed, Attempt { number: 1, state: :in_transit }], 1) == :unresolved
+  expect outcome([failed, ReportedTry { number: 1, state: :in_transit }], 1) == :unresolved
   expect outcome([delivered, delivered], 2) == :unresolved
   expect count_arrived([delivered, failed, delivered], 2) == 1
 }

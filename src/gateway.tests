@@ -33,7 +33,7 @@ test "pages that never end are refused" {
 
 test "the lists for two periods are joined, with each listing as it came" {
   later = sent("a", "hi", 1h, ["1", "2"])
-  earlier = Message { ..later, parts: [later.parts[0]] }
+  earlier = Message { ..later, tries: [later.tries[0]] }
   b = sent("b", "hi", 25h, ["3"])
   var http = answering([page([earlier]), page([later, b])])
   expect read(edit http, days: 2) == [earlier, later, b]

@@ -76,7 +76,7 @@ fn read_spans(
   Records { messages, receipts }
 }
 
-// `asked` takes in the period, the submission of each part of the period's messages, and all that's
+// `asked` takes in the period, the time of each try of the period's messages, and all that's
 // within `margin` of those. An end is excluded, so that has to be a microsecond later still.
 pub spec fn reaches(
   asked: [Period],
@@ -86,8 +86,8 @@ pub spec fn reaches(
 ) -> Bool {
   covers(asked, period.start - margin, period.end + margin) and every message in messages {
     if period.start <= message.accepted_at < period.end {
-      every sent in message.parts {
-        covers(asked, sent.submitted_at - margin, sent.submitted_at + 1us + margin)
+      every tried in message.tries {
+        covers(asked, tried.submitted_at - margin, tried.submitted_at + 1us + margin)
       }
     }
   }
@@ -174,11 +174,11 @@ fn missed_spans(
   var missed = List<Period>()
   for message in messages {
     if not period.has(message.accepted_at) { continue }
-    for sent in message.parts {
-      if spans.any(span => span.has(sent.submitted_at)) { continue }
-      span = Period { start: sent.submitted_at - slack, end: sent.submitted_at + slack }
+    for tried in message.tries {
+      if spans.any(span => span.has(tried.submitted_at)) { continue }
+      span = Period { start: tried.submitted_at - slack, end: tried.submitted_at + slack }
       if not can_ask_for(span, tolerance) {
-        reason = error.other("RFC 3339 can't write the times around {sent.submitted_at}")
+        reason = error.other("RFC 3339 can't write the times around {tried.submitted_at}")
         fail Unreadable { source: "the receipts for message {message.id}", reason }
       }
 

@@ -1,6 +1,7 @@
 // Judges one message: how many parts it needed, what it cost, and what became of it.
+import json { Json }
 import ./billing { Charges, Shillings }
-import ./delivery { Attempt, Outcome, State }
+import ./delivery { ReportedTry, Outcome, State }
 import ./message { Message }
 import ./replacements { Replacements }
 import ./rewording { Rewording }
@@ -18,36 +19,41 @@ pub data Finding {
   billed_parts: u16,
   charges: Charges,
   costly_characters: List<Char>,
-  attempts: List<Attempt>,
+  tries: List<ReportedTry>,
   rewording: Rewording?? = none,  // none if no advice was asked for, and some(none) if there's none
 }
 
-// `states` has the state of each of `message.parts`.
+pub Finding is Json { tries as "attempts" }
+
+// `states` has the state of each of `message.tries`.
 pub fn judge(
   message: Message,
   states: [State],
   tables: Tables,
   replacements: Replacements?,
 ) -> Finding {
-  require states.size == message.parts.size
+  require states.size == message.tries.size
   claim describes(result, message, tables)
   claim is_advised(result, message, tables, replacements)
   claim promised(result) + result.charges.overcharge <= result.charges.billed
-  claim result.attempts.map(attempt => attempt.state) == states
+  claim result.tries.map(tried => tried.state) == states
   claim result.delivered_parts <= states.count(state => state == :delivered)
 
   // Every part has to arrive, whether it's one that the gateway made or one that the text needs.
   claim result.expected_parts == max(message.part_count, result.needed_parts)
   claim (result.outcome == :whole) == every number in 1..=result.expected_parts {
     any i in 0..states.size {
-      message.parts[i].number == number and states[i] == :delivered
+      message.tries[i].number == number and states[i] == :delivered
     }
   }
 
   measure = tables.measure(message.text)
   expected_parts = max(message.part_count, measure.parts)
-  attempts =
-    List.filled_by(states.size, i => Attempt { number: message.parts[i].number, state: states[i] })
+  tries = List.filled_by(states.size, i => ReportedTry {
+    number: message.tries[i].number,
+    state: states[i],
+  })
+
   charges = billing.charges(
     message.price_per_part, message.billed_parts, measure.parts, measure.plain_parts,
   )
@@ -55,15 +61,15 @@ pub fn judge(
   Finding {
     id: message.id,
     customer: message.customer,
-    outcome: delivery.outcome(attempts, expected_parts),
+    outcome: delivery.outcome(tries, expected_parts),
     encoding: measure.encoding,
     needed_parts: measure.parts,
     expected_parts,
-    delivered_parts: delivery.count_arrived(attempts, expected_parts),
+    delivered_parts: delivery.count_arrived(tries, expected_parts),
     billed_parts: message.billed_parts,
     charges,
     costly_characters: if charges.wording_cost > 0 { measure.costly_characters } else { [] },
-    attempts,
+    tries,
     rewording: replacements.map(listed => rewording.advise(message, measure.parts, listed, tables)),
   }
 }
@@ -88,16 +94,16 @@ spec fn is_priced(finding: Finding, message: Message, tables: Tables) -> Bool {
     }
 }
 
-// The finding is right about the message, if the states of its attempts are.
+// The finding is right about the message, if the states of its tries are.
 pub spec fn describes(finding: Finding, message: Message, tables: Tables) -> Bool {
   finding.id == message.id
     and finding.customer == message.customer
     and is_priced(finding, message, tables)
-    and finding.attempts.size == message.parts.size
-    and every i, sent in message.parts { finding.attempts[i].number == sent.number }
+    and finding.tries.size == message.tries.size
+    and every i, tried in message.tries { finding.tries[i].number == tried.number }
     and finding.expected_parts == max(message.part_count, finding.needed_parts)
-    and finding.delivered_parts == delivery.parts_arrived(finding.attempts, finding.expected_parts)
-    and delivery.is_outcome(finding.outcome, finding.attempts, finding.expected_parts)
+    and finding.delivered_parts == delivery.parts_arrived(finding.tries, finding.expected_parts)
+    and delivery.is_outcome(finding.outcome, finding.tries, finding.expected_parts)
 }
 
 // The finding has advice exactly if that was asked for, and it's the best for this message.

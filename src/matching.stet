@@ -8,8 +8,9 @@ import ./delivery { State, Status, is_state, state_after }
 // `message` is a position in the list of messages.
 pub data PartId { message: Size, number: Int }
 
-// One try of a part: the identifier that the carrier gave it, and the gateway's time.
-pub data Submission { part: PartId, carrier_id: Text, submitted_at: Moment }
+// A `ListedTry` that also says whose part it is, so that it can go in one list, the pool, with the
+// tries of every other message.
+pub data PooledTry { part: PartId, carrier_id: Text, submitted_at: Moment }
 
 pub data Receipt {
   carrier_id: Text,
@@ -23,93 +24,79 @@ pub Receipt is Json { skip unknown_word }
 // How far apart the two times may be.
 pub type Tolerance = Duration where it >= 0s
 
-// `submission` is a position in the list of submissions.
-pub type Match = only(submission: Size) | unknown | ambiguous
+// `at` is a position in the pool.
+pub type Match = only(at: Size) | unknown | ambiguous
 
 pub data Matching {
   matches: List<Match>,  // one for each receipt
-  states: List<State>,   // one for each submission
+  states: List<State>,   // one for each try
 }
 
-pub spec fn fits(receipt: Receipt, submission: Submission, tolerance: Duration) -> Bool {
-  receipt.carrier_id == submission.carrier_id
-    and (receipt.submitted_at.micros() - submission.submitted_at.micros()).abs()
-      <= tolerance.micros()
+pub spec fn fits(receipt: Receipt, tried: PooledTry, tolerance: Duration) -> Bool {
+  receipt.carrier_id == tried.carrier_id
+    and (receipt.submitted_at.micros() - tried.submitted_at.micros()).abs() <= tolerance.micros()
 }
 
-pub spec fn fits_alone(
-  receipt: Receipt,
-  at: Int,
-  submissions: [Submission],
-  tolerance: Duration,
-) -> Bool {
-  0 <= at < submissions.size
-    and fits(receipt, submissions[at], tolerance)
-    and every i, other in submissions {
-      if fits(receipt, other, tolerance) { i == at }
-    }
+pub spec fn fits_alone(receipt: Receipt, at: Int, pool: [PooledTry], tolerance: Duration) -> Bool {
+  0 <= at < pool.size and fits(receipt, pool[at], tolerance) and every i, other in pool {
+    if fits(receipt, other, tolerance) { i == at }
+  }
 }
 
-// Says of each submission whether there's a failure that could be about it and no other.
-pub spec fn own_failures(
-  receipts: [Receipt],
-  submissions: [Submission],
-  tolerance: Duration,
-) -> [Bool] {
-  range_list(0, submissions.size).map(at => any receipt in receipts {
-    receipt.status == :failed and fits_alone(receipt, at, submissions, tolerance)
+// Says of each try whether there's a failure that could be about it and no other.
+pub spec fn own_failures(receipts: [Receipt], pool: [PooledTry], tolerance: Duration) -> [Bool] {
+  range_list(0, pool.size).map(at => any receipt in receipts {
+    receipt.status == :failed and fits_alone(receipt, at, pool, tolerance)
   })
 }
 
 // The two are of the same part, and a delivery that fits both isn't for the one at `i`. If just one
 // has failed, that one gives way. Otherwise the one that was submitted first does, or else the one
 // that's listed first.
-pub spec fn gives_way(i: Int, at: Int, submissions: [Submission], has_failed: [Bool]) -> Bool {
-  submissions[i].part == submissions[at].part
+pub spec fn gives_way(i: Int, at: Int, pool: [PooledTry], has_failed: [Bool]) -> Bool {
+  pool[i].part == pool[at].part
     and if has_failed[i] != has_failed[at] {
       has_failed[i]
     } else {
-      submissions[i].submitted_at <= submissions[at].submitted_at
-        and (submissions[i].submitted_at < submissions[at].submitted_at or i < at)
+      pool[i].submitted_at <= pool[at].submitted_at
+        and (pool[i].submitted_at < pool[at].submitted_at or i < at)
     }
 }
 
-// A receipt goes to a submission if it could be about that one and no other. One that says
+// A receipt goes to a try if it could be about that one and no other. One that says
 // "delivered" may also fit other tries of the same part, since the part arrived whichever it
 // means. A failure can't be shared like that, because another try may still arrive.
 pub spec fn goes_to(
   receipt: Receipt,
   at: Int,
-  submissions: [Submission],
+  pool: [PooledTry],
   has_failed: [Bool],
   tolerance: Duration,
 ) -> Bool {
-  0 <= at < submissions.size
-    and fits(receipt, submissions[at], tolerance)
-    and every i, other in submissions {
-      if i != at and fits(receipt, other, tolerance) {
-        receipt.status == :delivered and gives_way(i, at, submissions, has_failed)
-      }
+  0 <= at < pool.size and fits(receipt, pool[at], tolerance) and every i, other in pool {
+    if i != at and fits(receipt, other, tolerance) {
+      receipt.status == :delivered and gives_way(i, at, pool, has_failed)
     }
+  }
 }
 
-// The match is right, given which submissions have a failure of their own.
+// The match is right, given which tries have a failure of their own.
 spec fn is_right_given(
   found: Match,
   receipt: Receipt,
-  submissions: [Submission],
+  pool: [PooledTry],
   has_failed: [Bool],
   tolerance: Duration,
 ) -> Bool {
   match found {
-    :only(at) => goes_to(receipt, at, submissions, has_failed, tolerance)
-    :unknown => every submission in submissions { not fits(receipt, submission, tolerance) }
-    :ambiguous => any i in 0..submissions.size {
-      any j in 0..submissions.size {
+    :only(at) => goes_to(receipt, at, pool, has_failed, tolerance)
+    :unknown => every tried in pool { not fits(receipt, tried, tolerance) }
+    :ambiguous => any i in 0..pool.size {
+      any j in 0..pool.size {
         i != j
-          and fits(receipt, submissions[i], tolerance)
-          and fits(receipt, submissions[j], tolerance)
-          and (receipt.status != :delivered or submissions[i].part != submissions[j].part)
+          and fits(receipt, pool[i], tolerance)
+          and fits(receipt, pool[j], tolerance)
+          and (receipt.status != :delivered or pool[i].part != pool[j].part)
       }
     }
   }
@@ -119,81 +106,81 @@ spec fn is_right_given(
 pub spec fn is_right(
   found: Match,
   receipt: Receipt,
-  submissions: [Submission],
+  pool: [PooledTry],
   receipts: [Receipt],
   tolerance: Duration,
 ) -> Bool {
-  has_failed = own_failures(receipts, submissions, tolerance)
-  is_right_given(found, receipt, submissions, has_failed, tolerance)
+  has_failed = own_failures(receipts, pool, tolerance)
+  is_right_given(found, receipt, pool, has_failed, tolerance)
 }
 
 // Compares two positions by identifier, then by time, and then as they're listed.
-fn is_before(a: Size, b: Size, submissions: [Submission]) -> Bool {
-  one = submissions[a]
-  other = submissions[b]
+fn is_before(a: Size, b: Size, pool: [PooledTry]) -> Bool {
+  one = pool[a]
+  other = pool[b]
   if one.carrier_id != other.carrier_id { return one.carrier_id < other.carrier_id }
   if one.submitted_at != other.submitted_at { return one.submitted_at < other.submitted_at }
   a < b
 }
 
-// `order` has the position of each submission once, and is sorted.
-spec fn is_index(order: [Size], submissions: [Submission]) -> Bool {
-  every at in order { at < submissions.size }
-    and every at in 0..submissions.size { order.has(at) }
+// `order` has the position of each try once, and is sorted.
+spec fn is_index(order: [Size], pool: [PooledTry]) -> Bool {
+  every at in order { at < pool.size }
+    and every at in 0..pool.size { order.has(at) }
     and every j in 0..order.size {
       every i in 0..j {
-        order[i] != order[j] and not is_before(order[j], order[i], submissions)
+        order[i] != order[j] and not is_before(order[j], order[i], pool)
       }
     }
 }
 
-fn index(submissions: [Submission]) -> List<Size> {
-  claim is_index(result, submissions)
+fn index(pool: [PooledTry]) -> List<Size> {
+  claim is_index(result, pool)
 
-  var order: List<Size> = List.filled_by(submissions.size, at => at)
-  order.sort_with((a, b) => is_before(a, b, submissions))
+  var order: List<Size> = List.filled_by(pool.size, at => at)
+  order.sort_with((a, b) => is_before(a, b, pool))
   order
 }
 
-// Says where a submission lies in the index, compared with those that the receipt could be about.
+// Says where a try lies in the index, compared with those that the receipt could be about.
 type Side = before | among | after
 
-fn side(submission: Submission, receipt: Receipt, tolerance: Tolerance) -> Side {
-  if submission.carrier_id != receipt.carrier_id {
-    return if submission.carrier_id < receipt.carrier_id { :before } else { :after }
+fn side(tried: PooledTry, receipt: Receipt, tolerance: Tolerance) -> Side {
+  if tried.carrier_id != receipt.carrier_id {
+    return if tried.carrier_id < receipt.carrier_id { :before } else { :after }
   }
 
-  gap = submission.submitted_at - receipt.submitted_at
+  gap = tried.submitted_at - receipt.submitted_at
   if gap < -tolerance { :before } else if gap > tolerance { :after } else { :among }
 }
 
 // `has_failed` only matters to a receipt that says "delivered".
 fn find(
   receipt: Receipt,
-  submissions: [Submission],
+  pool: [PooledTry],
   order: [Size],
   has_failed: [Bool],
   tolerance: Tolerance,
 ) -> Match {
-  proved require is_index(order, submissions), has_failed.size == submissions.size
-  claim is_right_given(result, receipt, submissions, has_failed, tolerance)
+  proved require is_index(order, pool), has_failed.size == pool.size
+  claim is_right_given(result, receipt, pool, has_failed, tolerance)
 
-  first = order.partition_point(at => side(submissions[at], receipt, tolerance) == :before)
-  if first == order.size or side(submissions[order[first]], receipt, tolerance) == :after {
+  first = order.partition_point(at => side(pool[at], receipt, tolerance) == :before)
+  if first == order.size or side(pool[order[first]], receipt, tolerance) == :after {
     return :unknown
   }
 
-  part = submissions[order[first]].part
+  part = pool[order[first]].part
   var last = first, chosen = first
-  while last + 1 < order.size and side(submissions[order[last + 1]], receipt, tolerance) == :among {
+  while last + 1 < order.size and side(pool[order[last + 1]], receipt, tolerance) == :among {
     invariant last == first or receipt.status == :delivered
     invariant first <= chosen <= last
     invariant every i in first..=last {
-      i == chosen or gives_way(order[i], order[chosen], submissions, has_failed)
+      i == chosen or gives_way(order[i], order[chosen], pool, has_failed)
     }
 
     last += 1
-    if receipt.status != :delivered or submissions[order[last]].part != part { return :ambiguous }
+    if receipt.status != :delivered or pool[order[last]].part != part { return :ambiguous }
     if has_failed[order[chosen]] or not has_failed[order[last]] { chosen = last }
   }
 
@@ -202,25 +189,23 @@ fn find(
 
 fn find_failures(
   receipts: [Receipt],
-  submissions: [Submission],
+  pool: [PooledTry],
   order: [Size],
   tolerance: Tolerance,
 ) -> List<Bool> {
-  proved require is_index(order, submissions)
-  claim result == own_failures(receipts, submissions, tolerance)
+  proved require is_index(order, pool)
+  claim result == own_failures(receipts, pool, tolerance)
 
-  var has_failed = List.filled(submissions.size, false)
+  var has_failed = List.filled(pool.size, false)
   for receipt in receipts {
     if receipt.status != :failed { continue }
-    if find(receipt, submissions, order, has_failed, tolerance) is :only(at) {
-      has_failed[at] = true
-    }
+    if find(receipt, pool, order, has_failed, tolerance) is :only(at) { has_failed[at] = true }
   }
 
   has_failed
 }
 
-// One of the first `count` receipts went to this submission, and had this status.
+// One of the first `count` receipts went to this try, and had this status.
 pub spec fn was_told(
   status: Status,
   at: Int,
@@ -233,7 +218,7 @@ pub spec fn was_told(
   }
 }
 
-// A submission's state depends only on what its own receipts said, and not on their order.
+// A try's state depends only on what its own receipts said, and not on their order.
 pub spec fn is_settled(
   state: State,
   at: Int,
@@ -249,10 +234,10 @@ pub spec fn is_settled(
   )
 }
 
-pub fn attach(receipts: [Receipt], submissions: [Submission], tolerance: Tolerance) -> Matching {
-  claim result.matches.size == receipts.size and result.states.size == submissions.size
+pub fn attach(receipts: [Receipt], pool: [PooledTry], tolerance: Tolerance) -> Matching {
+  claim result.matches.size == receipts.size and result.states.size == pool.size
   claim every i, receipt in receipts {
-    is_right(result.matches[i], receipt, submissions, receipts, tolerance)
+    is_right(result.matches[i], receipt, pool, receipts, tolerance)
   }
 
   claim every at, state in result.states {
@@ -263,13 +248,13 @@ pub fn attach(receipts: [Receipt], submissions: [Submission], tolerance: Toleran
   claim result.states.count(state => state == :delivered)
     <= receipts.count(receipt => receipt.status == :delivered)
 
-  order = index(submissions)
+  order = index(pool)
 
   // All the failures are placed before any delivery, so that the order of receipts doesn't matter.
-  has_failed = find_failures(receipts, submissions, order, tolerance)
-  matches = receipts.map(receipt => find(receipt, submissions, order, has_failed, tolerance))
+  has_failed = find_failures(receipts, pool, order, tolerance)
+  matches = receipts.map(receipt => find(receipt, pool, order, has_failed, tolerance))
 
-  var states = List.filled(submissions.size, State.no_receipt)
+  var states = List.filled(pool.size, State.no_receipt)
   for i, found in matches {
     invariant every at, state in states { is_settled(state, at, receipts, matches, i) }
     invariant states.count(state => state == :delivered)

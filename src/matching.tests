@@ -1,5 +1,5 @@
-fn sent(carrier_id: Str, after: Duration, message: Size = 0, number: Int = 1) -> Submission {
-  Submission { part: PartId { message, number }, carrier_id, submitted_at: Moment.epoch() + after }
+fn tried(carrier_id: Str, after: Duration, message: Size = 0, number: Int = 1) -> PooledTry {
+  PooledTry { part: PartId { message, number }, carrier_id, submitted_at: Moment.epoch() + after }
 }
 
 fn told(carrier_id: Str, after: Duration, status: Status) -> Receipt {
@@ -9,7 +9,7 @@ fn told(carrier_id: Str, after: Duration, status: Status) -> Receipt {
 test "the time tells two uses of an identifier apart, in any order" {
   matching = attach(
     [told("7", 0h, :failed), told("7", 5h, :delivered), told("7", 5h, :interim)],
-    [sent("7", 5h), sent("8", 0h, message: 1), sent("7", 0h, message: 2)],
+    [tried("7", 5h), tried("8", 0h, message: 1), tried("7", 0h, message: 2)],
     2m,
   )
   expect matching.matches == [:only(2), :only(0), :only(0)]
@@ -18,26 +18,26 @@ test "the time tells two uses of an identifier apart, in any order" {
 
 test "the clocks may differ by the tolerance either way, and no more" {
   times: List<Duration> = [-2m - 1us, -2m, 2m, 2m + 1us]
-  matching = attach(times.map(time => told("7", time, :interim)), [sent("7", 0s)], 2m)
+  matching = attach(times.map(time => told("7", time, :interim)), [tried("7", 0s)], 2m)
   expect matching.matches == [:unknown, :only(0), :only(0), :unknown]
 }
 
 test "a receipt that fits two parts serves neither, even if one is nearer" {
   (message, number) = each((1, 1), (0, 2))
-  rival = sent("7", each(0s, 2m), message, number)
-  matching = attach([told("7", 0s, :delivered)], [sent("7", 0s), rival], 2m)
+  rival = tried("7", each(0s, 2m), message, number)
+  matching = attach([told("7", 0s, :delivered)], [tried("7", 0s), rival], 2m)
   expect matching == Matching { matches: [:ambiguous], states: [:no_receipt, :no_receipt] }
 }
 
 test "of the receipts that fit several tries of one part, only a delivery is used, for the last" {
-  tries = [sent("7", 1m), sent("7", 2m), sent("7", 0s), sent("7", 5m)]
+  tries = [tried("7", 1m), tried("7", 2m), tried("7", 0s), tried("7", 5m)]
   matching = attach(Status.all.map(status => told("7", 0s, status)), tries, 2m)
   expect matching.matches == [:ambiguous, :only(1), :ambiguous]
   expect matching.states == [:no_receipt, :delivered, :no_receipt, :no_receipt]
 }
 
 test "a delivery passes over the tries that have a failure of their own, unless all have" {
-  tries = [sent("7", 2m), sent("7", -2m), sent("7", 0s)]
+  tries = [tried("7", 2m), tried("7", -2m), tried("7", 0s)]
   delivery = told("7", 0s, :delivered)
   expect attach([delivery, told("7", 3m, :failed)], tries, 2m).states
     == [:failed, :no_receipt, :delivered]
@@ -46,16 +46,19 @@ test "a delivery passes over the tries that have a failure of their own, unless 
 
   // A failure that fits another try too, even of another part, is no try's own.
   expect attach([delivery, told("7", 1m, :failed)], tries, 2m).matches == [:only(0), :ambiguous]
-  expect attach([delivery, told("7", 3m, :failed)], tries + [sent("7", 4m, message: 1)], 2m).matches
-    == [:only(0), :ambiguous]
+  expect attach(
+    [delivery, told("7", 3m, :failed)],
+    tries + [tried("7", 4m, message: 1)],
+    2m,
+  ).matches == [:only(0), :ambiguous]
 }
 
 test "a rival is seen before, between or after the tries of a part" {
-  tries = [sent("7", -1m), sent("7", 1m), sent("7", each(-2m, 0s, 2m), message: 1)]
+  tries = [tried("7", -1m), tried("7", 1m), tried("7", each(-2m, 0s, 2m), message: 1)]
   expect attach([told("7", 0s, :delivered)], tries, 2m).matches == [:ambiguous]
 }
 
 test "there may be no parts, or no receipts" {
   expect attach([told("7", 0s, :delivered)], [], 2m).matches == [:unknown]
-  expect attach([], [sent("7", 0s)], 2m).states == [:no_receipt]
+  expect attach([], [tried("7", 0s)], 2m).states == [:no_receipt]
 }

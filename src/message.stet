@@ -5,7 +5,10 @@ import ./billing { Price }
 // The header that joins the parts numbers them with one byte.
 pub type PartNumber = Int where 1 <= it <= 255
 
-pub data SentPart { number: PartNumber, carrier_id: Text, submitted_at: Moment }
+// A try is one handing of a part to the carrier, and a part may have several, or none. It takes
+// three forms. This is how the gateway lists it. It's matched to receipts as a `PooledTry`, in
+// matching.stet, and what became of it is a `ReportedTry`, in delivery.stet.
+pub data ListedTry { number: PartNumber, carrier_id: Text, submitted_at: Moment }
 
 pub data Message {
   id: Text,
@@ -15,12 +18,14 @@ pub data Message {
   price_per_part: Price,
   billed_parts: u16,
   part_count: PartNumber,  // how many parts the gateway cut it into
-  parts: List<SentPart>,   // each time that one of them was handed to the carrier
-} where parts.all(sent => sent.number <= part_count), "has a part whose number is above part_count"
+  tries: List<ListedTry>,  // each time that one of them was handed to the carrier
+}
+  where tries.all(tried => tried.number <= part_count),
+    "has a part whose number is above part_count"
 
-pub Message is Json
+pub Message is Json { tries as "parts" }
 
-// The two differ only in that `fuller` has every entry of the other's `parts`, and more.
+// The two differ only in that `fuller` has every entry of the other's `tries`, and more.
 pub spec fn is_fuller(fuller: Message, other: Message) -> Bool {
   fuller.id == other.id
     and fuller.customer == other.customer
@@ -29,9 +34,9 @@ pub spec fn is_fuller(fuller: Message, other: Message) -> Bool {
     and fuller.price_per_part == other.price_per_part
     and fuller.billed_parts == other.billed_parts
     and fuller.part_count == other.part_count
-    and fuller.parts.size > other.parts.size
-    and every sent: SentPart {
-      fuller.parts.count(entry => entry == sent) >= other.parts.count(entry => entry == sent)
+    and fuller.tries.size > other.tries.size
+    and every tried: ListedTry {
+      fuller.tries.count(entry => entry == tried) >= other.tries.count(entry => entry == tried)
     }
 }
 

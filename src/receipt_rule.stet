@@ -16,14 +16,14 @@
 //   is_settled       is_settled        states_agree
 import ./delivery { State, Status }
 import ./matching { Receipt }
-import ./message { Message, SentPart }
+import ./message { Message, ListedTry }
 
-pub spec fn fits(receipt: Receipt, sent: SentPart, tolerance: Duration) -> Bool {
-  receipt.carrier_id == sent.carrier_id
-    and (receipt.submitted_at.micros() - sent.submitted_at.micros()).abs() <= tolerance.micros()
+pub spec fn fits(receipt: Receipt, tried: ListedTry, tolerance: Duration) -> Bool {
+  receipt.carrier_id == tried.carrier_id
+    and (receipt.submitted_at.micros() - tried.submitted_at.micros()).abs() <= tolerance.micros()
 }
 
-// The receipt fits `messages[m].parts[p]`, and no other try of any part.
+// The receipt fits `messages[m].tries[p]`, and no other try of any part.
 pub spec fn fits_alone(
   receipt: Receipt,
   m: Int,
@@ -32,11 +32,11 @@ pub spec fn fits_alone(
   tolerance: Duration,
 ) -> Bool {
   0 <= m < messages.size
-    and 0 <= p < messages[m].parts.size
-    and fits(receipt, messages[m].parts[p], tolerance)
+    and 0 <= p < messages[m].tries.size
+    and fits(receipt, messages[m].tries[p], tolerance)
     and every i in 0..messages.size {
-      every j in 0..messages[i].parts.size {
-        if fits(receipt, messages[i].parts[j], tolerance) { i == m and j == p }
+      every j in 0..messages[i].tries.size {
+        if fits(receipt, messages[i].tries[j], tolerance) { i == m and j == p }
       }
     }
 }
@@ -64,7 +64,7 @@ pub spec fn gives_way(
   receipts: [Receipt],
   tolerance: Duration,
 ) -> Bool {
-  tries = messages[m].parts
+  tries = messages[m].tries
   has_failed = has_own_failure(m, j, messages, receipts, tolerance)
   tries[j].number == tries[p].number
     and if has_failed != has_own_failure(m, p, messages, receipts, tolerance) {
@@ -75,7 +75,7 @@ pub spec fn gives_way(
     }
 }
 
-// The receipt fits `messages[m].parts[p]`, and no other part of any message. Only one that says
+// The receipt fits `messages[m].tries[p]`, and no other part of any message. Only one that says
 // "delivered" may fit other tries of that part too.
 pub spec fn goes_to(
   receipt: Receipt,
@@ -86,11 +86,11 @@ pub spec fn goes_to(
   tolerance: Duration,
 ) -> Bool {
   0 <= m < messages.size
-    and 0 <= p < messages[m].parts.size
-    and fits(receipt, messages[m].parts[p], tolerance)
+    and 0 <= p < messages[m].tries.size
+    and fits(receipt, messages[m].tries[p], tolerance)
     and every i in 0..messages.size {
-      every j in 0..messages[i].parts.size {
-        if fits(receipt, messages[i].parts[j], tolerance) and (i != m or j != p) {
+      every j in 0..messages[i].tries.size {
+        if fits(receipt, messages[i].tries[j], tolerance) and (i != m or j != p) {
           receipt.status == :delivered
             and i == m
             and gives_way(j, p, m, messages, receipts, tolerance)
@@ -101,7 +101,7 @@ pub spec fn goes_to(
 
 pub spec fn fits_a_part(receipt: Receipt, messages: [Message], tolerance: Duration) -> Bool {
   any m in 0..messages.size {
-    any p in 0..messages[m].parts.size { fits(receipt, messages[m].parts[p], tolerance) }
+    any p in 0..messages[m].tries.size { fits(receipt, messages[m].tries[p], tolerance) }
   }
 }
 
@@ -112,7 +112,7 @@ pub spec fn goes_to_a_part(
   tolerance: Duration,
 ) -> Bool {
   any m in 0..messages.size {
-    any p in 0..messages[m].parts.size { goes_to(receipt, m, p, messages, receipts, tolerance) }
+    any p in 0..messages[m].tries.size { goes_to(receipt, m, p, messages, receipts, tolerance) }
   }
 }
 
@@ -129,7 +129,7 @@ pub spec fn has_receipt(
   }
 }
 
-// The state of `messages[m].parts[p]` is what the receipts that go to it say.
+// The state of `messages[m].tries[p]` is what the receipts that go to it say.
 pub spec fn is_settled(
   state: State,
   m: Int,

@@ -4,7 +4,7 @@ import time
 import ./audit { Audit }
 import ./delivery { Status }
 import ./matching { Receipt }
-import ./message { Message, PartNumber, SentPart }
+import ./message { Message, PartNumber, ListedTry }
 import ./period { Period }
 import ./replacements { Replacements }
 import ./splitting { Capacity }
@@ -64,15 +64,15 @@ pub fn sent(
     price_per_part: 0.80,
     billed_parts: u16(carrier_ids.size),
     part_count: PartNumber(carrier_ids.size),
-    parts: List.filled_by(carrier_ids.size, i => {
-      SentPart { number: PartNumber(i + 1), carrier_id: carrier_ids[i], submitted_at: at }
+    tries: List.filled_by(carrier_ids.size, i => {
+      ListedTry { number: PartNumber(i + 1), carrier_id: carrier_ids[i], submitted_at: at }
     }),
   }
 }
 
 // The message, with one of its tries submitted at another time.
 pub fn with_try_at(take message: Message, after: Duration, position: Size = 0) -> Message {
-  message.parts[position].submitted_at = midnight() + after
+  message.tries[position].submitted_at = midnight() + after
   message
 }
 
@@ -88,7 +88,7 @@ pub fn m2() -> Message { sent("m2", letters(200), 10h, ["b1", "b2"]) }
 
 // m2, with only the tries at these positions.
 pub fn m2_with(positions: [Int]) -> Message {
-  Message { ..m2(), parts: positions.map(at => m2().parts[at]) }
+  Message { ..m2(), tries: positions.map(at => m2().tries[at]) }
 }
 
 pub type DrawnCustomer = duka | duka_kuu | shule_ya_msingi

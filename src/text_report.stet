@@ -83,7 +83,7 @@ fn overcharges(findings: [Finding]) -> Section {
 fn unsent_parts(findings: [Finding]) -> Section {
   var rows = List<Row>()
   for finding in findings {
-    sent = delivery.count_sent(finding.attempts, finding.expected_parts)
+    sent = delivery.count_sent(finding.tries, finding.expected_parts)
     if sent < finding.expected_parts {
       rows.push([
         finding.customer,

@@ -1,5 +1,5 @@
 import ./billing { Charges }
-import ./delivery { Attempt, Outcome }
+import ./delivery { ReportedTry, Outcome }
 import ./message { Message }
 import ./report_rows { has_row }
 import ./samples {
@@ -50,7 +50,7 @@ fn finding_with(outcome: Outcome) -> Finding {
     billed_parts: 7,
     charges: Charges { billed: 0.0007, overcharge: 0.0003, wording_cost: 0.0001 },
     costly_characters: ['ũ'],
-    attempts: [],
+    tries: [],
   }
 }
 
@@ -62,8 +62,8 @@ test "each of a message's numbers is in its own column, however small its overch
 }
 
 test "the parts that were never sent come between the overcharges and the costly characters" {
-  attempts = [1, 3, 5, 3].map(number => Attempt { number, state: :failed })
-  report = Audit { findings: [Finding { ..finding_with(:unresolved), attempts }] }
+  tries = [1, 3, 5, 3].map(number => ReportedTry { number, state: :failed })
+  report = Audit { findings: [Finding { ..finding_with(:unresolved), tries }] }
   expect write(report, lists_messages: false).contains("""
     duka      m1                  7             4      0.0003
 

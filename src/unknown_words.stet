@@ -1,5 +1,5 @@
 // Counts the carrier's status words that we don't know, so that somebody can ask what they mean.
-import ./matching { Receipt, Submission, Tolerance }
+import ./matching { Receipt, PooledTry, Tolerance }
 import ./message { Message }
 import ./period { Period }
 import ./pooling { is_pool }
@@ -13,11 +13,11 @@ pub data UnknownStatus { status: Text, receipts: Size }
 pub fn count_each(
   period: Period,
   messages: [Message],
-  submissions: [Submission],
+  pool: [PooledTry],
   receipts: [Receipt],
   tolerance: Tolerance,
 ) -> List<UnknownStatus> {
-  proved require is_pool(submissions, messages)
+  proved require is_pool(pool, messages)
   claim counts_each_word(result, period, messages, receipts, tolerance)
 
   strange = receipts.filter(receipt => receipt.unknown_word is not none)
@@ -25,7 +25,7 @@ pub fn count_each(
 
   // These are matched again without the other days' parts, since a receipt counts even if it fits
   // one of those too.
-  own = submissions.filter(submission => period.has(messages[submission.part.message].accepted_at))
+  own = pool.filter(tried => period.has(messages[tried.part.message].accepted_at))
   matches = matching.attach(strange, own, tolerance).matches
 
   var counts = Map<Text, Size>()
@@ -36,16 +36,7 @@ pub fn count_each(
 
     invariant every _, count in counts { count > 0 }
 
-    proof own_match_agrees(
-      matches[i],
-      receipt,
-      period,
-      messages,
-      submissions,
-      own,
-      strange,
-      tolerance,
-    )
+    proof own_match_agrees(matches[i], receipt, period, messages, pool, own, strange, tolerance)
     is_ours = period.has(receipt.submitted_at) or matches[i] is not :unknown
     if is_ours and receipt.unknown_word is some(word) { counts.get_or_insert(word, 0) += 1 }
   }
@@ -110,6 +101,6 @@ spec fn fits_a_part_of(
   opaque
   any m in 0..messages.size {
     period.start <= messages[m].accepted_at < period.end
-      and any p in 0..messages[m].parts.size { fits(receipt, messages[m].parts[p], tolerance) }
+      and any p in 0..messages[m].tries.size { fits(receipt, messages[m].tries[p], tolerance) }
   }
 }

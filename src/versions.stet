@@ -1,5 +1,5 @@
 // Makes one message of its listings. Pages and stretches of time overlap, and a message that's
-// being sent gains parts in between. If it were read twice it would be billed twice, and its copies
+// being sent gains tries in between. If it were read twice it would be billed twice, and its copies
 // would compete for its receipts.
 import error
 import ./message { Message, contradict, is_fuller }
@@ -75,7 +75,7 @@ fn Versions.add(edit self, take message: Message) {
     fail error.other("it sent two versions of message {message.id}")
   }
 
-  if message.parts.size > @fullest[at].parts.size {
+  if message.tries.size > @fullest[at].tries.size {
     lesser.push(replace(edit @fullest[at], message))
   } else {
     lesser.push(message)
@@ -85,13 +85,15 @@ fn Versions.add(edit self, take message: Message) {
 fn one_is_fuller(a: Message, b: Message) -> Bool {
   claim result == (is_fuller(a, b) or is_fuller(b, a))
 
-  (fewer, more) = if a.parts.size < b.parts.size {
-    (a.parts[..], b.parts[..])
+  (fewer, more) = if a.tries.size < b.tries.size {
+    (a.tries[..], b.tries[..])
   } else {
-    (b.parts[..], a.parts[..])
+    (b.tries[..], a.tries[..])
   }
 
   fewer.size < more.size
-    and Message { ..a, parts: [] } == Message { ..b, parts: [] }
-    and fewer.all(sent => fewer.count(entry => entry == sent) <= more.count(entry => entry == sent))
+    and Message { ..a, tries: [] } == Message { ..b, tries: [] }
+    and fewer.all(
+      tried => fewer.count(entry => entry == tried) <= more.count(entry => entry == tried)
+    )
 }

@@ -31,9 +31,9 @@ spec fn last_unfailed(
   receipts: [Receipt],
   tolerance: Duration,
 ) -> Int {
-  require 0 <= m < messages.size, 0 <= count <= messages[m].parts.size
+  require 0 <= m < messages.size, 0 <= count <= messages[m].tries.size
 
-  spec tries = messages[m].parts
+  spec tries = messages[m].tries
   claim -1 <= result < count
   claim if result >= 0 {
     fits(receipt, tries[result], tolerance)
@@ -52,10 +52,10 @@ spec fn last_unfailed(
 
   if count == 0 { return -1 }
   before = last_unfailed(receipt, m, count - 1, messages, receipts, tolerance)
-  if not fits(receipt, messages[m].parts[count - 1], tolerance) { return before }
+  if not fits(receipt, messages[m].tries[count - 1], tolerance) { return before }
   if has_own_failure(m, count - 1, messages, receipts, tolerance) { return before }
   if before >= 0
-      and messages[m].parts[count - 1].submitted_at < messages[m].parts[before].submitted_at {
+      and messages[m].tries[count - 1].submitted_at < messages[m].tries[before].submitted_at {
     before
   } else {
     count - 1
@@ -78,7 +78,7 @@ proof fn undoubted_is_whole(
       finding.outcome == :whole
     }
 
-  tries = messages[m].parts
+  tries = messages[m].tries
   prove every p in 0..tries.size {
     if not has_own_failure(m, p, messages, receipts, tolerance) {
       not has_receipt(:failed, m, p, messages, receipts, tolerance)
@@ -91,7 +91,7 @@ proof fn undoubted_is_whole(
         fits(receipt, tries[p], tolerance)
           and not has_own_failure(m, p, messages, receipts, tolerance)
       } {
-        delivery.some_try_arrived(finding.attempts, number)
+        delivery.some_try_arrived(finding.tries, number)
       }
     }
   } by {
@@ -103,7 +103,7 @@ proof fn undoubted_is_whole(
 
   prove every number: Int {
     if is_beyond_doubt(number, m, messages, receipts, tolerance) {
-      delivery.some_try_arrived(finding.attempts, number)
+      delivery.some_try_arrived(finding.tries, number)
     }
   }
 }

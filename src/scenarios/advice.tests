@@ -31,8 +31,7 @@ test "each message gets the advice that saves most, whatever its outcome" {
     worded("m5", letters(10) + "’"),
     Message { ..worded("m6", letters(100) + "’"), customer: "shule" },
   ]
-  Peers.receipts =
-    Peers.messages[1].parts.map(each_part => receipt(each_part.carrier_id, 10h, :failed))
+  Peers.receipts = Peers.messages[1].tries.map(tried => receipt(tried.carrier_id, 10h, :failed))
   with_servers(() => {
     expect advised_members("messages", "outcome")[1] == `"failed"`
     expect advised_members("messages", "rewording") == [

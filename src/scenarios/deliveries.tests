@@ -3,7 +3,7 @@ import json
 import server/scenarios { Peers }
 import ../delivery { Status }
 import ../matching { Receipt }
-import ../message { Message, SentPart }
+import ../message { Message, ListedTry }
 import ../samples { letters, m1, midnight, receipt, sent, strange_receipt }
 import ./command { run_day, with_servers }
 import ./servers
@@ -21,13 +21,13 @@ test "a failed second try doesn't undo a delivery that could be about the first"
   ]
   (receipts, expected) = cases[each(0..cases.size)]
 
-  again = SentPart { number: 1, carrier_id: "a1", submitted_at: midnight() + 10h + 119s }
-  Peers.messages = [Message { ..m1(), parts: m1().parts + [again] }]
+  again = ListedTry { number: 1, carrier_id: "a1", submitted_at: midnight() + 10h + 119s }
+  Peers.messages = [Message { ..m1(), tries: m1().tries + [again] }]
   Peers.receipts = if each(false, true) { receipts.reversed() } else { receipts }
   with_servers(() => {
     report = json.parse(run_day("--json").stdout)
     found = report.at("messages").items().list()[0]
-    states = found.at("attempts").items().map(attempt => attempt.at("state").text())
+    states = found.at("attempts").items().map(tried => tried.at("state").text())
     expect "{found.at("outcome").text()}: {states.join(", ")}" == expected
     expect report.at("unknown_receipts").json() == "[]"
     expect report.at("ambiguous_receipts").json() == "[]"
@@ -51,7 +51,7 @@ type CarrierId = x | y
 
 data DrawnReceipt { skew: Minutes, status: Status? }  // none is a word that we don't know
 
-data DrawnPart {
+data DrawnTry {
   is_second: Bool,
   id: CarrierId,
   edge: Edge,
@@ -59,38 +59,38 @@ data DrawnPart {
   receipts: List<DrawnReceipt>,
 }
 
-data DrawnMessage { edge: Edge, minutes: Minutes, is_long: Bool, parts: List<DrawnPart> }
+data DrawnMessage { edge: Edge, minutes: Minutes, is_long: Bool, tries: List<DrawnTry> }
 
 fn drawn_records(drawn: [DrawnMessage]) -> (List<Message>, List<Receipt>) {
   var messages = List<Message>(), receipts = List<Receipt>()
   for i, plan in drawn {
     text = letters(if plan.is_long { 200 } else { 100 })
-    var parts = List<SentPart>()
-    for drawn_part in plan.parts {
-      after = drawn_part.edge.after + 1m * drawn_part.minutes
-      parts.push(SentPart {
-        number: if plan.is_long and drawn_part.is_second { 2 } else { 1 },
-        carrier_id: drawn_part.id.name,
+    var tries = List<ListedTry>()
+    for drawn_try in plan.tries {
+      after = drawn_try.edge.after + 1m * drawn_try.minutes
+      tries.push(ListedTry {
+        number: if plan.is_long and drawn_try.is_second { 2 } else { 1 },
+        carrier_id: drawn_try.id.name,
         submitted_at: midnight() + after,
       })
 
-      for told in drawn_part.receipts {
+      for told in drawn_try.receipts {
         dated = after + 1m * told.skew
         receipts.push(match told.status {
-          some(status) => receipt(drawn_part.id.name, dated, status)
-          none => strange_receipt(drawn_part.id.name, dated, "BUFFRED")
+          some(status) => receipt(drawn_try.id.name, dated, status)
+          none => strange_receipt(drawn_try.id.name, dated, "BUFFRED")
         })
       }
     }
 
     base = sent("m{i}", text, plan.edge.after + 1m * plan.minutes, ["unused"])
-    messages.push(Message { ..base, part_count: if plan.is_long { 2 } else { 1 }, parts })
+    messages.push(Message { ..base, part_count: if plan.is_long { 2 } else { 1 }, tries })
   }
 
   (messages, receipts.reversed())
 }
 
-fn fits(told: Receipt, tried: SentPart) -> Bool {
+fn fits(told: Receipt, tried: ListedTry) -> Bool {
   told.carrier_id == tried.carrier_id and (told.submitted_at - tried.submitted_at).abs() <= 2m
 }
 
@@ -100,7 +100,7 @@ type TryAt = (Int, Int)
 fn tries_that_fit(told: Receipt, messages: [Message]) -> List<TryAt> {
   var found = List<TryAt>()
   for m, message in messages {
-    for p, tried in message.parts {
+    for p, tried in message.tries {
       if fits(told, tried) { found.push((m, p)) }
     }
   }
@@ -114,9 +114,9 @@ fn has_own_failure(at: TryAt, messages: [Message], receipts: [Receipt]) -> Bool 
 
 fn model_owner(told: Receipt, messages: [Message], receipts: [Receipt]) -> TryAt? {
   tries = tries_that_fit(told, messages)
-  parts = Set.of(tries.map(((m, p)) => (m, messages[m].parts[p].number)))
+  parts = Set.of(tries.map(((m, p)) => (m, messages[m].tries[p].number)))
   if parts.size > 1 or (tries.size > 1 and told.status != :delivered) { return none }
-  in_order = tries.sorted_by(((m, p)) => messages[m].parts[p].submitted_at)
+  in_order = tries.sorted_by(((m, p)) => messages[m].tries[p].submitted_at)
   try (in_order.last_where(at => not has_own_failure(at, messages, receipts)) else in_order.last())
 }
 
@@ -133,7 +133,7 @@ fn model_outcome(m: Int, messages: [Message], receipts: [Receipt]) -> Str {
   var arrived = 0, lost = 0
   for number in 1..=message.part_count {
     var verdicts = List<Status?>()
-    for p, tried in message.parts {
+    for p, tried in message.tries {
       if tried.number == number { verdicts.push(model_verdict((m, p), messages, receipts)) }
     }
 

@@ -141,7 +141,7 @@ test "a customer's report is the whole report of a day without the others, less 
     }
 
     Peers.messages.push(message)
-    Peers.receipts.append(message.parts.map(tried => match order.status {
+    Peers.receipts.append(message.tries.map(tried => match order.status {
       some(status) => receipt(tried.carrier_id, 10h, status)
       none => strange_receipt(tried.carrier_id, 10h, "BUFFRED")
     }))

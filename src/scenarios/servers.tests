@@ -80,7 +80,7 @@ pub Servers is Peers {
       ("gateway", ["GET", "messages"]) => {
         found = @messages.filter(message => {
           asked.has(message.accepted_at)
-            or message.parts.any(each_part => asked.has(each_part.submitted_at))
+            or message.tries.any(tried => asked.has(tried.submitted_at))
         })
 
         page(found.map(message => json.encode(message)), request)

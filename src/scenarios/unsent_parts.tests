@@ -1,7 +1,7 @@
 // The table of messages with parts that were never sent.
 import server/scenarios { Peers }
 import ../delivery { Status }
-import ../message { Message, SentPart }
+import ../message { Message, ListedTry }
 import ../report_rows { rows }
 import ../samples { DrawnCustomer, letters, midnight, receipt, sent }
 import ./command { run_day, with_servers }
@@ -11,9 +11,9 @@ with scenarios, Peers = servers.with_sample_day()
 
 test "messages with parts that were never sent have a table, straight after the overcharges" {
   var twice = sent("m2", letters(200), 11h, ["b1", "b2"])
-  twice.parts[1].number = 1
+  twice.tries[1].number = 1
   Peers.messages = [
-    Message { ..sent("m1", letters(400), 10h, ["a1", "a2", "a3"]), parts: [] },
+    Message { ..sent("m1", letters(400), 10h, ["a1", "a2", "a3"]), tries: [] },
     twice,
     sent("m3", letters(100) + "’", 12h, ["c1"], customer: "shule"),
     sent("m4", "Habari", 13h, ["d1"]),
@@ -72,8 +72,8 @@ test "the report names exactly the messages that have a part with no try, in ord
   for i, plan in drawn {
     after = if plan.is_in_day { 10h - 1m * i } else { -1m }
     numbers = plan.tries.first_items(5).filter(number => number <= plan.part_count)
-    parts = List.filled_by(numbers.size, p => {
-      SentPart { number: numbers[p], carrier_id: "{i}-{p}", submitted_at: midnight() + after }
+    tries = List.filled_by(numbers.size, p => {
+      ListedTry { number: numbers[p], carrier_id: "{i}-{p}", submitted_at: midnight() + after }
     })
 
     base = sent("m{i}", letters(153 * plan.needed_parts), after, ["unused"], plan.customer.name)
@@ -81,11 +81,11 @@ test "the report names exactly the messages that have a part with no try, in ord
       ..base,
       billed_parts: plan.billed_parts,
       part_count: plan.part_count,
-      parts,
+      tries,
     })
 
     if plan.status is some(status) {
-      Peers.receipts.append(parts.map(tried => receipt(tried.carrier_id, after, status)))
+      Peers.receipts.append(tries.map(tried => receipt(tried.carrier_id, after, status)))
     }
 
     must_arrive = max(plan.needed_parts, plan.part_count)

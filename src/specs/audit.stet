@@ -20,8 +20,8 @@ spec fn is_finding(
   opaque
   0 <= m < messages.size
     and describes(finding, messages[m], tables)
-    and every p, attempt in finding.attempts {
-      is_settled(attempt.state, m, p, messages, receipts, tolerance)
+    and every p, tried in finding.tries {
+      is_settled(tried.state, m, p, messages, receipts, tolerance)
     }
 }
 
@@ -58,9 +58,9 @@ spec fn is_confirmed(
   receipts: [Receipt],
   tolerance: Duration,
 ) -> Bool {
-  any sent in message.parts {
-    sent.number == number and any receipt in receipts {
-      receipt.status == :delivered and fits(receipt, sent, tolerance)
+  any tried in message.tries {
+    tried.number == number and any receipt in receipts {
+      receipt.status == :delivered and fits(receipt, tried, tolerance)
     }
   }
 }
@@ -74,10 +74,10 @@ spec fn confirms_only(
   tolerance: Duration,
 ) -> Bool {
   receipt.status == :delivered
-    and any sent in messages[m].parts { fits(receipt, sent, tolerance) }
+    and any tried in messages[m].tries { fits(receipt, tried, tolerance) }
     and every i, message in messages {
-      every sent in message.parts {
-        if fits(receipt, sent, tolerance) { i == m and sent.number == number }
+      every tried in message.tries {
+        if fits(receipt, tried, tolerance) { i == m and tried.number == number }
       }
     }
 }
@@ -91,8 +91,8 @@ spec fn is_beyond_doubt(
   tolerance: Duration,
 ) -> Bool {
   any receipt in receipts {
-    confirms_only(receipt, number, m, messages, tolerance) and any p in 0..messages[m].parts.size {
-      fits(receipt, messages[m].parts[p], tolerance)
+    confirms_only(receipt, number, m, messages, tolerance) and any p in 0..messages[m].tries.size {
+      fits(receipt, messages[m].tries[p], tolerance)
         and not has_own_failure(m, p, messages, receipts, tolerance)
     }
   }
