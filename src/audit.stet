@@ -6,16 +6,16 @@ import ./period { Period }
 import ./pooling { offset }
 import ./receipt_rule { is_settled }
 import ./replacements { Replacements }
-import ./unknown_words { UnknownStatus, counts_each_word }
+import ./unknown_words { UnknownWord, counts_each_word }
 import ./wording { Tables }
 
 part specs/audit, proofs/audit
 
 // What's between us and the carrier.
 pub data CarrierNotes {
-  unknown_receipts: List<Receipt> = [],    // these fit no part
+  stray_receipts: List<Receipt> = [],      // these fit no part
   ambiguous_receipts: List<Receipt> = [],  // these fit several parts or tries
-  unknown_statuses: List<UnknownStatus> = [],
+  unknown_words: List<UnknownWord> = [],
 }
 
 pub data Audit {
@@ -51,9 +51,9 @@ pub fn audit(
   }
 
   claim result.carrier_notes is some(notes)
-    and notes.unknown_receipts == unknown(period, receipts, messages, tolerance)
+    and notes.stray_receipts == stray(period, receipts, messages, tolerance)
     and notes.ambiguous_receipts == ambiguous(period, receipts, messages, tolerance)
-    and counts_each_word(notes.unknown_statuses, period, messages, receipts, tolerance)
+    and counts_each_word(notes.unknown_words, period, messages, receipts, tolerance)
 
   // No receipt serves two parts, so no more parts are said to have arrived than the carrier
   // confirmed.
@@ -119,12 +119,12 @@ pub fn audit(
     if not period.has(receipt.submitted_at) { continue }
     match matched.matches[i] {
       :only(_) => {}
-      :unknown => notes.unknown_receipts.push(receipt)
+      :stray => notes.stray_receipts.push(receipt)
       :ambiguous => notes.ambiguous_receipts.push(receipt)
     }
   }
 
-  notes.unknown_statuses = unknown_words.count_each(period, messages, pool, receipts, tolerance)
+  notes.unknown_words = unknown_words.count_each(period, messages, pool, receipts, tolerance)
   report.carrier_notes = notes
   report
 }

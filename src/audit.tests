@@ -40,7 +40,7 @@ test "yesterday's message isn't reported, but today's can't take its receipt" {
 
 test "only the period's own stray receipts are reported" {
   report = audit_day([], [receipt("1", -1s), receipt("2", 0s), receipt("3", 24h)])
-  expect report == Audit { carrier_notes: CarrierNotes { unknown_receipts: [receipt("2", 0s)] } }
+  expect report == Audit { carrier_notes: CarrierNotes { stray_receipts: [receipt("2", 0s)] } }
 }
 
 // A message of one part, which got the same identifier each time that it was submitted.

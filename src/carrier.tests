@@ -1,5 +1,5 @@
 import ./fake_http { answering, page_json }
-import ./samples { receipt, sample_day, strange_receipt }
+import ./samples { receipt, sample_day, unknown_word_receipt }
 
 fn read_one(word: Str) -> List<Receipt> {
   item = `{"id":"7","submitted_at":"2027-01-08T01:00:00+03:00","status":"WORD"}`
@@ -21,5 +21,5 @@ test "only DELIVRD means delivered" {
 
 test "a word that we don't know isn't guessed at" {
   word = each("SENT", "delivrd", "Undeliv", "DELIVRD ", "DELIVRDX", "")
-  expect read_one(word) == [strange_receipt("7", 1h, word)]
+  expect read_one(word) == [unknown_word_receipt("7", 1h, word)]
 }

@@ -5,7 +5,7 @@ import ./judging { Finding }
 import ./matching { Receipt }
 import ./savings { Tally }
 import ./summary { CostlyCharacter, Customer, Totals }
-import ./unknown_words { UnknownStatus }
+import ./unknown_words { UnknownWord }
 
 data CustomerEntry {
   name: Text,
@@ -21,12 +21,14 @@ data Document {
   customers: List<CustomerEntry>,
   messages: List<Finding>,
   // These are absent if there are no notes on the carrier, since [] would say that there were none.
-  unknown_receipts: List<Receipt>? = none,
+  stray_receipts: List<Receipt>? = none,
   ambiguous_receipts: List<Receipt>? = none,
-  unknown_statuses: List<UnknownStatus>? = none,
+  unknown_words: List<UnknownWord>? = none,
 }
 
-Document is Json
+Document is Json {
+  stray_receipts as "unknown_receipts", unknown_words as "unknown_statuses"
+}
 
 // The entry has all of the customer's figures, and has the lists of advice exactly if that was
 // asked for.
@@ -72,9 +74,9 @@ pub fn write(take report: Audit) -> Text {
           }
       }
       and document.messages == (old report).findings
-      and document.unknown_receipts == (old report).carrier_notes?.unknown_receipts
+      and document.stray_receipts == (old report).carrier_notes?.stray_receipts
       and document.ambiguous_receipts == (old report).carrier_notes?.ambiguous_receipts
-      and document.unknown_statuses == (old report).carrier_notes?.unknown_statuses
+      and document.unknown_words == (old report).carrier_notes?.unknown_words
   }
 
   customers = summary.by_customer(report.findings, report.replacements)
@@ -85,9 +87,9 @@ pub fn write(take report: Audit) -> Text {
   }
 
   if take report.carrier_notes is some(notes) {
-    document.unknown_receipts = take notes.unknown_receipts
+    document.stray_receipts = take notes.stray_receipts
     document.ambiguous_receipts = take notes.ambiguous_receipts
-    document.unknown_statuses = take notes.unknown_statuses
+    document.unknown_words = take notes.unknown_words
   }
 
   json.encode(document) + "\n"

@@ -1,4 +1,4 @@
-import ./samples { audit_day, letters, receipt, sample_replacements, sent, strange_receipt }
+import ./samples { audit_day, letters, receipt, sample_replacements, sent, unknown_word_receipt }
 
 test "the whole document" {
   report = audit_day(
@@ -22,8 +22,8 @@ test "the whole document" {
   expect write(report) == expected.replace("TOTALS", totals).replace("CHARGES", charges) + "\n"
 }
 
-test "an unused receipt with a strange word is written as any interim one is" {
-  expect write(audit_day([], [strange_receipt("9", 4h, "BUFFRED")]))
+test "an unused receipt with an unknown word is written as any interim one is" {
+  expect write(audit_day([], [unknown_word_receipt("9", 4h, "BUFFRED")]))
     .contains(`{"carrier_id":"9","submitted_at":"2027-01-08T01:00:00.000Z","status":"interim"}`)
 }
 
@@ -36,7 +36,7 @@ test "advice adds its three members, even if it's empty, and changes nothing els
 }
 
 test "with no notes on the carrier, their three members are absent, and not empty or null" {
-  report = audit_day([sent("m1", "Habari", 1h, ["1"])], [strange_receipt("9", 4h, "BUFFRED")])
+  report = audit_day([sent("m1", "Habari", 1h, ["1"])], [unknown_word_receipt("9", 4h, "BUFFRED")])
   expect write(Audit { ..report, carrier_notes: none })
     == write(report).cut_text(`,"unknown_receipts":`).0 + "}\n"
 }

@@ -5,7 +5,7 @@ import ./json_report
 import ./message { Message }
 import ./samples {
   audit_day, letters, ready_replacements, receipt, sample_messages, sample_receipts, sent,
-  strange_receipt,
+  unknown_word_receipt,
 }
 import ./scenarios/command { run_day, sample_report, with_servers }
 import ./scenarios/servers
@@ -26,7 +26,11 @@ test "a report may have every table, and a customer's ends with its messages" {
     Message { ..sent("m1", letters(100) + "’", 10h, ["a1"]), part_count: 2, billed_parts: 3 },
     sent("m2", letters(100) + "🎉", 10h, ["b1", "b2"]),
   ]
-  Peers.receipts = [strange_receipt("a1", 10h, "BUFFRED"), receipt("b1", 10h), receipt("b2", 10h)]
+  Peers.receipts = [
+    unknown_word_receipt("a1", 10h, "BUFFRED"),
+    receipt("b1", 10h),
+    receipt("b2", 10h),
+  ]
   for_customer = """
     Deliveries and charges (KES)
     Customer  Messages  Whole  Partial  Failed  Unresolved  Billed  Overcharge  Wording

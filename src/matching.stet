@@ -24,8 +24,8 @@ pub Receipt is Json { skip unknown_word }
 // How far apart the two times may be.
 pub type Tolerance = Duration where it >= 0s
 
-// `at` is a position in the pool.
-pub type Match = only(at: Size) | unknown | ambiguous
+// `at` is a position in the pool. A stray receipt fits no try, and an ambiguous one fits several.
+pub type Match = only(at: Size) | stray | ambiguous
 
 pub data Matching {
   matches: List<Match>,  // one for each receipt
@@ -90,7 +90,7 @@ spec fn is_right_given(
 ) -> Bool {
   match found {
     :only(at) => goes_to(receipt, at, pool, has_failed, tolerance)
-    :unknown => every tried in pool { not fits(receipt, tried, tolerance) }
+    :stray => every tried in pool { not fits(receipt, tried, tolerance) }
     :ambiguous => any i in 0..pool.size {
       any j in 0..pool.size {
         i != j
@@ -166,9 +166,7 @@ fn find(
   claim is_right_given(result, receipt, pool, has_failed, tolerance)
 
   first = order.partition_point(at => side(pool[at], receipt, tolerance) == :before)
-  if first == order.size or side(pool[order[first]], receipt, tolerance) == :after {
-    return :unknown
-  }
+  if first == order.size or side(pool[order[first]], receipt, tolerance) == :after { return :stray }
 
   part = pool[order[first]].part
   var last = first, chosen = first

@@ -19,7 +19,7 @@ test "the time tells two uses of an identifier apart, in any order" {
 test "the clocks may differ by the tolerance either way, and no more" {
   times: List<Duration> = [-2m - 1us, -2m, 2m, 2m + 1us]
   matching = attach(times.map(time => told("7", time, :interim)), [tried("7", 0s)], 2m)
-  expect matching.matches == [:unknown, :only(0), :only(0), :unknown]
+  expect matching.matches == [:stray, :only(0), :only(0), :stray]
 }
 
 test "a receipt that fits two parts serves neither, even if one is nearer" {
@@ -59,6 +59,6 @@ test "a rival is seen before, between or after the tries of a part" {
 }
 
 test "there may be no parts, or no receipts" {
-  expect attach([told("7", 0s, :delivered)], [], 2m).matches == [:unknown]
+  expect attach([told("7", 0s, :delivered)], [], 2m).matches == [:stray]
   expect attach([], [tried("7", 0s)], 2m).states == [:no_receipt]
 }

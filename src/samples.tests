@@ -97,7 +97,7 @@ pub fn receipt(carrier_id: Str, after: Duration, status: Status = :delivered) ->
   Receipt { carrier_id, submitted_at: midnight() + after, status }
 }
 
-pub fn strange_receipt(carrier_id: Str, after: Duration, word: Str) -> Receipt {
+pub fn unknown_word_receipt(carrier_id: Str, after: Duration, word: Str) -> Receipt {
   Receipt { ..receipt(carrier_id, after, :interim), unknown_word: word }
 }
 

@@ -7,7 +7,7 @@ import ./delivery
 import ./judging { Finding }
 import ./savings { Tally }
 import ./summary { Customer, Totals }
-import ./unknown_words { UnknownStatus }
+import ./unknown_words { UnknownWord }
 
 type Row = List<Text>
 
@@ -189,19 +189,19 @@ fn messages(findings: [Finding]) -> Section {
   }
 }
 
-fn status_words(entries: [UnknownStatus]) -> Section {
+fn unknown_status_words(entries: [UnknownWord]) -> Section {
   Section {
     title: "Status words that weren't understood",
     word_columns: ["Word"],
     number_columns: ["Receipts"],
-    rows: entries.map(entry => [entry.status, "{entry.receipts}"]),
+    rows: entries.map(entry => [entry.word, "{entry.receipts}"]),
     if_empty: :leave_out,
   }
 }
 
 fn unused_receipts(notes: CarrierNotes) -> Text {
   """
-    Receipts that fit no part: {notes.unknown_receipts.size}
+    Receipts that fit no part: {notes.stray_receipts.size}
     Receipts that fit several parts or tries, and weren't used: {notes.ambiguous_receipts.size}
 
     """
@@ -222,7 +222,7 @@ pub fn write(report: Audit, lists_messages: Bool) -> Text {
 
   if lists_messages { messages(report.findings).add_to(edit paragraphs) }
   if report.carrier_notes is some(notes) {
-    status_words(notes.unknown_statuses).add_to(edit paragraphs)
+    unknown_status_words(notes.unknown_words).add_to(edit paragraphs)
     paragraphs.push(unused_receipts(notes))
   }
 

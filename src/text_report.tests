@@ -4,7 +4,7 @@ import ./message { Message }
 import ./report_rows { has_row }
 import ./samples {
   audit_day, letters, receipt, sample_messages, sample_receipts, sample_replacements, sent,
-  strange_receipt,
+  unknown_word_receipt,
 }
 
 test "the whole report" {
@@ -101,7 +101,7 @@ test "a quiet day says so" {
 }
 
 test "with no notes on the carrier, the report ends with its last table" {
-  receipts = sample_receipts() + [strange_receipt("1", 1h, "BUFFRED")]
+  receipts = sample_receipts() + [unknown_word_receipt("1", 1h, "BUFFRED")]
   report = audit_day(sample_messages(), receipts, each(none, some(sample_replacements())))
   lists_messages = each(false, true)
   expect write(Audit { ..report, carrier_notes: none }, lists_messages)
@@ -173,6 +173,6 @@ test "nothing that a customer writes can control the terminal" {
 }
 
 test "nor can a status word, and it can't add a line" {
-  report = audit_day([], [strange_receipt("1", 1h, "\u{1b}[2J\nA\u{202e}")])
+  report = audit_day([], [unknown_word_receipt("1", 1h, "\u{1b}[2J\nA\u{202e}")])
   expect has_row(write(report, lists_messages: false), "\u{fffd}[2J\u{fffd}A\u{fffd} 1")
 }

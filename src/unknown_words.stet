@@ -1,4 +1,5 @@
 // Counts the carrier's status words that we don't know, so that somebody can ask what they mean.
+import json { Json }
 import ./matching { Receipt, PooledTry, Tolerance }
 import ./message { Message }
 import ./period { Period }
@@ -7,8 +8,9 @@ import ./receipt_rule { fits }
 
 part proofs/unknown_words
 
-// A status word that wasn't understood, and how many receipts had it.
-pub data UnknownStatus { status: Text, receipts: Size }
+// A status word that we don't know, and how many receipts had it.
+pub data UnknownWord { word: Text, receipts: Size }
+pub UnknownWord is Json { word as "status" }
 
 pub fn count_each(
   period: Period,
@@ -16,46 +18,56 @@ pub fn count_each(
   pool: [PooledTry],
   receipts: [Receipt],
   tolerance: Tolerance,
-) -> List<UnknownStatus> {
+) -> List<UnknownWord> {
   proved require is_pool(pool, messages)
   claim counts_each_word(result, period, messages, receipts, tolerance)
 
-  strange = receipts.filter(receipt => receipt.unknown_word is not none)
-  if strange.is_empty() { return [] }
+  with_unknown_word = receipts.filter(receipt => receipt.unknown_word is not none)
+  if with_unknown_word.is_empty() { return [] }
 
   // These are matched again without the other days' parts, since a receipt counts even if it fits
   // one of those too.
   own = pool.filter(tried => period.has(messages[tried.part.message].accepted_at))
-  matches = matching.attach(strange, own, tolerance).matches
+  matches = matching.attach(with_unknown_word, own, tolerance).matches
 
   var counts = Map<Text, Size>()
-  for i, receipt in strange {
+  for i, receipt in with_unknown_word {
     invariant every word: Text {
-      (counts.get(word) else 0) == count_word(word, period, messages, strange[..i], tolerance)
+      (counts.get(word) else 0)
+        == count_word(word, period, messages, with_unknown_word[..i], tolerance)
     }
 
     invariant every _, count in counts { count > 0 }
 
-    proof own_match_agrees(matches[i], receipt, period, messages, pool, own, strange, tolerance)
-    is_ours = period.has(receipt.submitted_at) or matches[i] is not :unknown
+    proof own_match_agrees(
+      matches[i],
+      receipt,
+      period,
+      messages,
+      pool,
+      own,
+      with_unknown_word,
+      tolerance,
+    )
+    is_ours = period.has(receipt.submitted_at) or matches[i] is not :stray
     if is_ours and receipt.unknown_word is some(word) { counts.get_or_insert(word, 0) += 1 }
   }
 
   prove every word: Text {
-    count_word(word, period, messages, strange, tolerance)
+    count_word(word, period, messages, with_unknown_word, tolerance)
       == count_word(word, period, messages, receipts, tolerance)
   } by {
-    only_strange_receipts_count(word, period, messages, receipts, tolerance)
+    only_unknown_words_count(word, period, messages, receipts, tolerance)
   }
 
   counts
-    .map((status, count) => UnknownStatus { status, receipts: count })
-    .sorted_by(entry => entry.status[..])
+    .map((word, count) => UnknownWord { word, receipts: count })
+    .sorted_by(entry => entry.word[..])
 }
 
 // Each word that's counted has one entry, no other word has, and the entries are in order.
 pub spec fn counts_each_word(
-  entries: [UnknownStatus],
+  entries: [UnknownWord],
   period: Period,
   messages: [Message],
   receipts: [Receipt],
@@ -64,15 +76,15 @@ pub spec fn counts_each_word(
   opaque
   every entry in entries {
     entry.receipts > 0
-      and entry.receipts == count_word(entry.status, period, messages, receipts, tolerance)
+      and entry.receipts == count_word(entry.word, period, messages, receipts, tolerance)
   }
     and every word: Text {
       if count_word(word, period, messages, receipts, tolerance) > 0 {
-        any entry in entries { entry.status == word }
+        any entry in entries { entry.word == word }
       }
     }
     and every j in 0..entries.size {
-      every i in 0..j { entries[i].status < entries[j].status }
+      every i in 0..j { entries[i].word < entries[j].word }
     }
 }
 

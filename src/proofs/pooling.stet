@@ -171,7 +171,7 @@ pub proof fn match_agrees(
   tolerance: Duration,
 ) {
   require is_pool(pool, messages), matching.is_right(found, receipt, pool, receipts, tolerance)
-  claim (found is :unknown) == not fits_a_part(receipt, messages, tolerance)
+  claim (found is :stray) == not fits_a_part(receipt, messages, tolerance)
   claim (found is :only(_)) == goes_to_a_part(receipt, messages, receipts, tolerance)
 
   if found is :ambiguous {

@@ -26,7 +26,7 @@ proof fn own_match_agrees(
     if is_own(tried, period, messages) { own.has(tried) }
   }
 
-  claim (found is not :unknown) == fits_a_part_of(period, receipt, messages, tolerance)
+  claim (found is not :stray) == fits_a_part_of(period, receipt, messages, tolerance)
 
   prove every at in 0..pool.size {
     if own.has(pool[at]) and matching.fits(receipt, pool[at], tolerance) {
@@ -40,7 +40,7 @@ proof fn own_match_agrees(
   prove every m in 0..messages.size {
     every p in 0..messages[m].tries.size {
       if period.has(messages[m].accepted_at) and fits(receipt, messages[m].tries[p], tolerance) {
-        found is not :unknown
+        found is not :stray
       }
     }
   } by {
@@ -48,14 +48,14 @@ proof fn own_match_agrees(
   }
 }
 
-proof fn only_strange_receipts_count(
+proof fn only_unknown_words_count(
   word: Text,
   period: Period,
   messages: [Message],
   receipts: [Receipt],
   tolerance: Duration,
 ) {
-  spec strange = receipts.filter(receipt => receipt.unknown_word is not none)
-  claim count_word(word, period, messages, strange, tolerance)
+  spec with_unknown_word = receipts.filter(receipt => receipt.unknown_word is not none)
+  claim count_word(word, period, messages, with_unknown_word, tolerance)
     == count_word(word, period, messages, receipts, tolerance)
 }

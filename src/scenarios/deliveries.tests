@@ -4,7 +4,7 @@ import server/scenarios { Peers }
 import ../delivery { Status }
 import ../matching { Receipt }
 import ../message { Message, ListedTry }
-import ../samples { letters, m1, midnight, receipt, sent, strange_receipt }
+import ../samples { letters, m1, midnight, receipt, sent, unknown_word_receipt }
 import ./command { run_day, with_servers }
 import ./servers
 
@@ -78,7 +78,7 @@ fn drawn_records(drawn: [DrawnMessage]) -> (List<Message>, List<Receipt>) {
         dated = after + 1m * told.skew
         receipts.push(match told.status {
           some(status) => receipt(drawn_try.id.name, dated, status)
-          none => strange_receipt(drawn_try.id.name, dated, "BUFFRED")
+          none => unknown_word_receipt(drawn_try.id.name, dated, "BUFFRED")
         })
       }
     }
@@ -150,7 +150,7 @@ fn is_in_day(moment: Moment) -> Bool { midnight() <= moment < midnight() + 24h }
 
 type DrawnDay = List<DrawnMessage> where it.size <= 6
 
-test "the outcomes, the unused receipts and the strange words agree with the model" (
+test "the outcomes, the unused receipts and the unknown words agree with the model" (
   drawn: DrawnDay,
 ) {
   (messages, receipts) = drawn_records(drawn)
@@ -174,13 +174,13 @@ test "the outcomes, the unused receipts and the strange words agree with the mod
     expect report.at("unknown_receipts").items().count() == fit_counts.count(count => count == 0)
     expect report.at("ambiguous_receipts").items().count() == fit_counts.count(count => count > 1)
 
-    strange = receipts.count(told => {
+    unknown_words = receipts.count(told => {
       is_ours = is_in_day(told.submitted_at)
         or tries_that_fit(told, messages).any(((m, _)) => is_in_day(messages[m].accepted_at))
       is_ours and told.unknown_word is not none
     })
 
     expect report.at("unknown_statuses").items().map(entry => entry.at("receipts").int()).sum()
-      == strange
+      == unknown_words
   })
 }

@@ -8,7 +8,7 @@ import ../message { Message }
 import ../report_rows { rows }
 import ../samples {
   DrawnCustomer, letters, m2_with, ready_replacements, receipt, replacements_json, sent,
-  strange_receipt, worded,
+  unknown_word_receipt, worded,
 }
 import ./command { expect_stop, run_day, with_servers }
 import ./servers
@@ -95,8 +95,8 @@ test "a customer's report covers several days, and says nothing of the carrier's
   ]
   Peers.receipts = [
     receipt("1", 10h),
-    strange_receipt("2", 11h, "BUFFRED"),
-    strange_receipt("3", 34h, "BUFFRED"),
+    unknown_word_receipt("2", 11h, "BUFFRED"),
+    unknown_word_receipt("3", 34h, "BUFFRED"),
   ]
   with_servers(() => {
     options = "--through 2027-01-09 --customer duka"
@@ -143,7 +143,7 @@ test "a customer's report is the whole report of a day without the others, less 
     Peers.messages.push(message)
     Peers.receipts.append(message.tries.map(tried => match order.status {
       some(status) => receipt(tried.carrier_id, 10h, status)
-      none => strange_receipt(tried.carrier_id, 10h, "BUFFRED")
+      none => unknown_word_receipt(tried.carrier_id, 10h, "BUFFRED")
     }))
   }
 

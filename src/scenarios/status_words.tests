@@ -12,7 +12,7 @@ import ./servers { said }
 
 with scenarios, Peers = servers.with_sample_day()
 
-test "a strange word beside the day, that fits no part, leaves no trace" {
+test "an unknown word beside the day, that fits no part, leaves no trace" {
   Peers.messages = [m1()]
   Peers.carrier_says([said("a1", "DELIVRD"), said("zz", "BUFFRED", 24h + 30m)])
   with_servers(() => {
@@ -25,7 +25,7 @@ test "a strange word beside the day, that fits no part, leaves no trace" {
   })
 }
 
-test "strange words settle nothing, and are counted by word" {
+test "unknown words settle nothing, and are counted by word" {
   Peers.messages = [m1(), m2()]
   Peers.carrier_says([
     said("a1", "BUFFRED"),
@@ -51,7 +51,7 @@ test "strange words settle nothing, and are counted by word" {
   })
 }
 
-test "a strange word after midnight is counted if it fits a part of the day's messages" {
+test "an unknown word after midnight is counted if it fits a part of the day's messages" {
   late = with_try_at(Message { ..m1(), accepted_at: midnight() + 24h - 1s }, 24h + 5s)
   Peers.messages = [late]
   Peers.carrier_says([said("a1", "FAILED", 24h + 5s)])
@@ -62,14 +62,14 @@ test "a strange word after midnight is counted if it fits a part of the day's me
 }
 
 type KnownWord = delivrd | undeliv | expired | rejectd | deleted | enroute | acceptd | unknown
-type StrangeWord = lower_case(KnownWord) | with_more(KnownWord, Char) | any_text(Text)
+type DrawnWord = lower_case(KnownWord) | with_more(KnownWord, Char) | any_text(Text)
 
-test "a strange word does just what UNKNOWN does, whatever else is said of its part" (
-  strange: StrangeWord,
+test "an unknown word does just what UNKNOWN does, whatever else is said of its part" (
+  drawn: DrawnWord,
   others: List<KnownWord>,
   is_first: Bool,
 ) {
-  word: Text = match strange {
+  word: Text = match drawn {
     :lower_case(known) => known.name
     :with_more(known, more) => "{known.name.upper_ascii()}{more}"
     :any_text(text) => text

@@ -26,7 +26,7 @@ spec fn is_finding(
 }
 
 // The period's receipts that fit no part.
-spec fn unknown(
+spec fn stray(
   period: Period,
   receipts: [Receipt],
   messages: [Message],
