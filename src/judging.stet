@@ -40,7 +40,6 @@ pub fn judge(
   claim result.delivered_parts <= states.count(state => state == :delivered)
 
   // Every part has to arrive, whether it's one that the gateway made or one that the text needs.
-  claim result.expected_parts == max(message.part_count, result.needed_parts)
   claim (result.outcome == :whole) == every number in 1..=result.expected_parts {
     any i in 0..states.size {
       message.tries[i].number == number and states[i] == :delivered

@@ -98,13 +98,13 @@ fn costly_characters(findings: [Finding]) -> List<CostlyCharacter> {
   var costs = Map<Char, CostlyCharacter>()
   for i, finding in findings {
     invariant if blames_once(findings) {
-      every c: Char { is_tally(costs.get(c), c, findings[..i]) }
+      every c: Char { is_cost_or_unblamed(costs.get(c), c, findings[..i]) }
     }
 
     for j, character in finding.costly_characters {
       invariant if blames_once(findings) {
         every c: Char {
-          is_tally(
+          is_cost_or_unblamed(
             costs.get(c),
             c,
             findings[..if finding.costly_characters[..j].has(c) { i + 1 } else { i }],
@@ -122,8 +122,9 @@ fn costly_characters(findings: [Finding]) -> List<CostlyCharacter> {
   costs.values().sorted_by(cost => (-cost.wording_cost, cost.character))
 }
 
-spec fn is_tally(tally: CostlyCharacter?, character: Char, findings: [Finding]) -> Bool {
-  match tally {
+// The character has an entry exactly if one of the findings blames it, and that entry is right.
+spec fn is_cost_or_unblamed(entry: CostlyCharacter?, character: Char, findings: [Finding]) -> Bool {
+  match entry {
     some(cost) => cost.character == character and cost.messages > 0 and is_cost(cost, findings)
     none => every finding in findings { not finding.costly_characters.has(character) }
   }
