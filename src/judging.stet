@@ -1,7 +1,7 @@
 // Judges one message: how many parts it needed, what it cost, and what became of it.
 import json { Json }
 import ./billing { Charges, Shillings }
-import ./delivery { ReportedTry, Outcome, State }
+import ./delivery { Outcome, ReportedTry, State }
 import ./message { Message }
 import ./replacements { Replacements }
 import ./rewording { Rewording }

@@ -43,7 +43,7 @@ pub spec fn fits_alone(receipt: Receipt, at: Int, pool: [PooledTry], tolerance: 
   }
 }
 
-// Says of each try whether there's a failure that could be about it and no other.
+// Says of each try whether there's a failure that fits it and no other.
 pub spec fn own_failures(receipts: [Receipt], pool: [PooledTry], tolerance: Duration) -> [Bool] {
   range_list(0, pool.size).map(at => any receipt in receipts {
     receipt.status == :failed and fits_alone(receipt, at, pool, tolerance)
@@ -63,9 +63,9 @@ pub spec fn gives_way(i: Int, at: Int, pool: [PooledTry], has_failed: [Bool]) ->
     }
 }
 
-// A receipt goes to a try if it could be about that one and no other. One that says
-// "delivered" may also fit other tries of the same part, since the part arrived whichever it
-// means. A failure can't be shared like that, because another try may still arrive.
+// A receipt goes to a try if it fits that one and no other. One that says "delivered" may also fit
+// other tries of the same part, since the part arrived whichever it means. A failure can't be
+// shared like that, because another try may still arrive.
 pub spec fn goes_to(
   receipt: Receipt,
   at: Int,
@@ -142,7 +142,7 @@ fn index(pool: [PooledTry]) -> List<Size> {
   order
 }
 
-// Says where a try lies in the index, compared with those that the receipt could be about.
+// Says where a try lies in the index, compared with those that the receipt fits.
 type Side = before | among | after
 
 fn side(tried: PooledTry, receipt: Receipt, tolerance: Tolerance) -> Side {

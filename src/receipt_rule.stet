@@ -16,7 +16,7 @@
 //   is_settled       is_settled        states_agree
 import ./delivery { State, Status }
 import ./matching { Receipt }
-import ./message { Message, ListedTry }
+import ./message { ListedTry, Message }
 
 pub spec fn fits(receipt: Receipt, tried: ListedTry, tolerance: Duration) -> Bool {
   receipt.carrier_id == tried.carrier_id

@@ -4,7 +4,7 @@ import time
 import ./audit { Audit }
 import ./delivery { Status }
 import ./matching { Receipt }
-import ./message { Message, PartNumber, ListedTry }
+import ./message { ListedTry, Message, PartNumber }
 import ./period { Period }
 import ./replacements { Replacements }
 import ./splitting { Capacity }

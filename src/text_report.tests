@@ -1,5 +1,5 @@
 import ./billing { Charges }
-import ./delivery { ReportedTry, Outcome }
+import ./delivery { Outcome, ReportedTry }
 import ./message { Message }
 import ./report_rows { has_row }
 import ./samples {

@@ -1,6 +1,6 @@
 // Counts the carrier's status words that we don't know, so that somebody can ask what they mean.
 import json { Json }
-import ./matching { Receipt, PooledTry, Tolerance }
+import ./matching { PooledTry, Receipt, Tolerance }
 import ./message { Message }
 import ./period { Period }
 import ./pooling { is_pool }

@@ -3,7 +3,7 @@ import json
 import server/scenarios { Peers }
 import ../delivery { Status }
 import ../matching { Receipt }
-import ../message { Message, ListedTry }
+import ../message { ListedTry, Message }
 import ../samples { letters, m1, midnight, receipt, sent, unknown_word_receipt }
 import ./command { run_day, with_servers }
 import ./servers

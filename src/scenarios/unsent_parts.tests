@@ -1,7 +1,7 @@
 // The table of messages with parts that were never sent.
 import server/scenarios { Peers }
 import ../delivery { Status }
-import ../message { Message, ListedTry }
+import ../message { ListedTry, Message }
 import ../report_rows { rows }
 import ../samples { DrawnCustomer, letters, midnight, receipt, sent }
 import ./command { run_day, with_servers }
