@@ -1,10 +1,14 @@
 # Did the Whole Text Arrive
 
-A command for a Kenyan SMS gateway. It reads a day's messages from the gateway and the delivery
-receipts from the carrier, works out each message's parts from the character tables, and reports for
-each customer what arrived, what was overcharged and which characters cost extra.
+A long text message travels in parts, and each part is billed and delivered by itself. One unusual
+character, such as a curly quote, can make every part hold less than half as much.
 
-Build it, and try it against stand-ins for the two servers:
+This command tells a Kenyan SMS gateway what became of a day's messages. It reads the messages from the
+gateway's server, and the delivery receipts from the carrier's. For each customer, it reports which
+messages arrived whole, which were billed for too many parts, and which characters cost extra.
+
+## Running it
+To try it, build it and run it against stand-ins for the two servers:
 
     stet build
     python3 demo/servers.py tmp/main 2027-01-08 --tables tables/gsm.json
@@ -27,16 +31,20 @@ Build it, and try it against stand-ins for the two servers:
     Receipts that fit no part: 1
     Receipts that fit several parts or tries, and weren't used: 0
 
-For real use, set `GATEWAY_URL`, `GATEWAY_TOKEN`, `CARRIER_URL` and `CARRIER_TOKEN`, and run the
-program by itself. Days are in Kenyan time.
+To use real servers, give their addresses and tokens in four environment variables. Days are in Kenyan
+time.
 
-| Option | |
+    GATEWAY_URL=https://gateway.example GATEWAY_TOKEN=your-gateway-token \
+    CARRIER_URL=https://carrier.example CARRIER_TOKEN=your-carrier-token \
+      tmp/main 2027-01-08 --tables tables/gsm.json
+
+| Option | What it does |
 |-|-|
-| `--tables FILE` | The character tables. tables/gsm.json has GSM's default alphabet and part sizes. |
+| `--tables FILE` | Read the character tables from this file. tables/gsm.json has GSM's default alphabet and part sizes. |
 | `--replacements FILE` | Say what to reword, and what it would save. See below. |
 | `--customer NAME` | Report on this customer's messages alone. See below. |
 | `--through DAY` | Go on to the end of this day. |
-| `--tolerance TIME` | How far the servers' times for one submission may differ. It's `2m` by default. |
+| `--tolerance TIME` | Let the two servers' times for one try differ by this much. It's `2m` by default. |
 | `--messages` | List every message too. |
 | `--json` | Print everything as JSON, with the state of each part and the unused receipts. |
 
@@ -44,12 +52,18 @@ It exits with 0 after a report, 1 if a server can't be read, 2 for a bad option,
 file or replacements file, and 3 if the output was lost.
 
 ## Reading the report
+- The parts that have to arrive are those that the gateway made or those that the tables call for,
+  whichever are more. So a message that was sent in too few parts is never whole.
 - A message is **whole** if every part was delivered, **failed** if every part failed, **partial**
   if one was delivered and another failed, and otherwise **unresolved**.
+- Each time that a part is handed to the carrier is a **try**. A part is delivered if any try was, and
+  failed if it was tried and every try failed. If one try is given both a delivery receipt and a
+  failure, neither is believed.
 - A receipt goes to the part with its identifier that was submitted within the tolerance of the time
   that it gives. If there are several such parts, it goes to none. If it fits several tries of one
   part, it's used only if it says "delivered". It then goes to the last of them that has no failure of
-  its own, which is one that fits that try alone. If they all have one, it goes to the last.
+  its own, which is one that fits that try alone. If they all have one, it goes to the last. The
+  report's closing lines count the receipts that weren't used, as often as each was listed.
 - **Overcharge** is the price of the parts that were billed but not needed.
 - **Messages with parts that were never sent** is a table of the text report that follows Overcharges,
   and is only there if it has rows. These parts were never handed to the carrier, so ask the gateway
@@ -57,7 +71,11 @@ file or replacements file, and 3 if the output was lost.
   message has a row if fewer were sent than expected. That changes no outcome or amount, since the
   gateway may still send the rest.
 - **Wording** is the price of the parts that were billed and needed, but that a text of as many basic
-  characters wouldn't need. A message with two costly characters is listed in full under both.
+  characters wouldn't need.
+- **Characters that cost extra** are those that are blamed for a message's Wording. They're the ones
+  that the tables lack, and its extension characters if those would still cost a part with the others
+  replaced. Then all of those are blamed, even if replacing one would save the part. A message with two
+  costly characters is listed in full under both.
 - **Status words that weren't understood** is a table that's only there if there are any. Such a word
   settles nothing, so it might hide a failure: ask the carrier what it means. A receipt with one is
   counted as often as it's listed, if it's dated in the chosen days or fits a part of their messages.
@@ -91,6 +109,8 @@ options.
   whole report. Everybody's messages are still read, since any of them may be a rival for a receipt.
 - What's between us and the carrier is left out. The text has no table of status words and no closing
   lines about receipts. The JSON has only `totals`, `customers` and `messages`.
+- Errors go to standard error, and are for the operator. One may give the `id` of another customer's
+  message.
 
 ## What to reword
 A costly character's Wording isn't what replacing it would save, since its messages may have others
@@ -172,95 +192,60 @@ if that's a string, and the field that's wrong.
   once its other characters are replaced.
 
 ## What's proved, and what's tested
+You can rely on these rules. Each is proved for every input, and not just tried on examples.
+- No message is called whole without a delivery receipt for each of its parts.
+- No receipt serves two parts. The order of receipts doesn't matter, and neither a late interim one nor
+  a word that we don't know ever undoes a final one.
+- A text is said to need the fewest parts that hold it, and no character is divided between parts.
+- A message's overcharge and wording are never negative, and together never exceed its bill.
+- Every saving is real. With the named characters replaced, the text needs exactly the stated parts,
+  which are fewer than were needed or billed. With the overcharge, a saving never exceeds the bill.
+- A customer's report is made from all of their messages and nobody else's, with the outcomes and
+  amounts that those have in the whole report.
+- No report is printed unless every list was read to its last page, and no two listings contradict
+  each other.
+
 The proofs start from the servers' records and the two files, once their JSON is decoded, and end at the
-report's figures. Decoding and printing are only tested. That includes the JSON's spelling and all of
+report's figures. **Decoding and printing are only tested.** That includes the JSON's spelling and all of
 the text report: which rows it has, and which number goes in which column.
 
-Proved of parts and money:
-- A text goes in GSM exactly when the tables list all its characters. There an extension character
-  takes two units, and in Unicode one beyond U+FFFF does, as most emoji are.
-- The parts that a message is said to need are the fewest that hold its text, cut between characters.
-- A message's bill, overcharge and wording are as defined above, from its own text, price and billed
-  parts. The overcharge and wording are never negative, and together never exceed the bill.
-- Characters are blamed exactly when the wording cost something. They're in the text, and none is basic.
-  Putting one basic character in place of each would save every part that the wording added. A longer
-  replacement, such as three dots for …, may save less.
-- It isn't proved that each blamed character had to be. A text's extension characters are blamed all
-  together, and only if they'd still cost a part with the others replaced. That rule is only tested.
+The figures are also proved to follow the definitions above:
+- **Deliveries.** Each message that was read, and was accepted in the chosen days, is reported once.
+  Its receipts and its outcome follow the rules above, as do the unused receipts and the words that
+  weren't understood. The parts sent fall short of those expected exactly when one has no try. A
+  message is always whole if each part has a delivery receipt that fits no other part, and fits a try
+  with no failure of its own.
+- **Money.** A message's encoding, bill, overcharge and wording come from its own text, price and billed
+  parts. Characters are blamed exactly when the wording cost something. They're in the text, none is
+  basic, and one basic character in place of each would save every part that the wording added.
+- **Advice.** It's the best of the three wordings, and there's none only if none saves anything. An
+  entry's `from` and `to` are accepted exactly if they keep the rules above.
+- **Totals.** Each customer has one row, which adds up their own messages. So do their figures for
+  costly characters, savings and wording left. The overall totals cover every message.
+- **One customer.** Their report has no unused receipt, no status word, and no message whose customer's
+  name was read with U+FFFD.
+- **Reading the servers.** Both are asked about enough time to find each part's receipts and their
+  rivals, and never about a time that RFC 3339 can't write. The receipts are read before the gateway is
+  last asked, and each one from their last reading is kept. Each message is kept once, as its fullest
+  listing. Waiting out a rate limit makes up no page.
 
-Proved of the advice:
-- Every saving is real. With exactly the named characters replaced, the text isn't empty and needs
-  exactly the stated parts, which are fewer than both its needed and its billed parts.
-- A message's advice is the best of the three wordings, as defined above, with its characters in order
-  of code point. It has none only if none of them saves anything, or none was asked for.
-- A message's saving and overcharge together never exceed its bill.
-- Each message with advice counts in one of its customer's rows of savings, and those add up to the
-  savings of the customer's messages. The rows of wording left count and add up as defined above too.
-- An entry's `from` and `to` are accepted exactly if they keep the rules above, and are then kept as
-  they were given.
+These things are only tested:
+- A run succeeds when the servers answer well, and has the right exit code and error when they don't.
+- Requests have the right times and cursors, and the days between the chosen ones and a distant part
+  aren't read. Joining the pages, the limit on empty pages, retries and rate limits are only tested too.
+- A receipt that's listed twice counts twice among the unused receipts and the status words.
+- Extension characters are blamed only if they'd still cost a part with the others replaced.
+- The costly characters and the rows of advice are in order, and the "(all)" rows of advice add up.
+- NAME is read as it was typed, and is refused if it's empty or contains U+FFFD. Names without U+FFFD
+  are kept apart as they're decoded.
+- The replacements file is taken apart into its entries, and a bad one is named. Each of its characters
+  is looked up in the right table, which the proofs of the advice trust.
+- tables/gsm.json is GSM's alphabet, and tables/gsm-replacements.json lists what's said above.
 
-Proved of deliveries, where a message's parts are those that the gateway made or those that the tables
-call for, whichever are more:
-- Each message that was read, and was accepted in the chosen days, is reported once, and no other is.
-- Each receipt goes to a part, or to none, by the rule above.
-- A try at sending a part is delivered exactly when one of its receipts says so and none says that it
-  failed, and the other way round for failed. So neither order nor a late interim receipt matters.
-- A part is delivered if any try was, and failed if it was tried and every try failed.
-- A message is whole, partial, failed or unresolved as defined above, by its own parts. It's never
-  whole without a delivery receipt for each part. So one that was sent in too few parts is never whole,
-  even if all of those arrived.
-- The parts that are counted as sent fall short of those expected exactly when one has no try. That
-  the text report then names the message, with the right count, is only tested.
-- The parts that are counted as arrived never outnumber the delivery receipts that were read.
-- A message is always whole if each part has a delivery receipt that fits no other part, and fits a try
-  with no failure of its own. So another try's failure never undoes that delivery.
-- The unused receipts are exactly those of the chosen days that go to no part.
-- The words that weren't understood are counted and ordered as defined above.
+The options, the two files and each record are checked as they're read. Arithmetic that overflowed would
+stop the run, and not give a wrong total. Nothing checks that a server lists all that it was asked for.
 
-Proved of the totals:
-- Each customer who has a message has one row, whose columns count and add up their own messages and
-  nobody else's. So do the figures for each costly character. The overall totals cover every message.
-
-Proved of one customer's report:
-- It's written from all of that customer's messages, in order, each with the outcome and amounts that it
-  has in the whole report.
-- It's written from no other customer's message, no unused receipt and no status word. This doesn't
-  cover errors, which go to standard error and may give the `id` of another customer's message.
-- It has no message whose customer's name was read with U+FFFD. That the other names are kept apart as
-  they're decoded is only tested.
-- Without `--customer`, nothing is left out.
-
-Proved of a run:
-- The carrier is asked for the days and for every part of their messages, with the tolerance on each
-  side. The gateway is asked for twice the tolerance, to find any other part that a receipt could fit.
-- The receipts are read before the gateway is last asked, so that a part sent during the run can be
-  seen if its receipt was.
-- No request is made for a time outside RFC 3339's years, 0 to 9999.
-- Each message that the gateway listed is kept once, as its fullest listing. No report is printed if
-  any two listings contradict each other, and a listing is refused only if it contradicts another.
-- Every receipt that the carrier listed, when it was last asked, is kept with its own identifier, time
-  and meaning. One with a word that we don't know is interim, so it settles nothing and undoes nothing.
-- A report is printed only after every list was read to a page whose `next` is null, with no page
-  that failed. It's written from the audit of those lists, with the chosen days and tolerance.
-- Waiting out a rate limit makes up no page. It passes on the server's last answer as it came, except
-  that a 429 may be marked as final.
-
-Only tested:
-- That a run succeeds when the servers answer well, and its exit code and error when they don't.
-- That the days between the chosen ones and a distant part aren't read.
-- Putting times and cursors in a request, joining the pages, the limit on empty pages, retries,
-  and waiting out a rate limit.
-- That a receipt which is listed twice counts twice among the unused receipts and the status words.
-- The order of the costly characters and of the rows of advice, and the "(all)" rows of advice.
-- Reading NAME from the command line, and refusing one that's empty or contains U+FFFD.
-- Taking the replacements file apart into its entries, and the errors for a bad one.
-- Looking up which table a replacement's characters are in. The proofs of the advice trust that.
-- That tables/gsm.json is GSM's alphabet, and what tables/gsm-replacements.json lists.
-
-Checked at run time: the options, the two files and each record, as they're read. Arithmetic that
-overflowed would stop the run, and not give a wrong total. Nothing checks that a server lists all that
-it was asked for.
-
+## Time and memory
 Everything is held in memory. A day of a million messages and five million receipts took under 30 s of
 processor time and 1.4 GB. If one of its messages has a distant part, the day is read twice, and that
 takes about a third more memory. Advice adds about a sixth to the time, and little memory.
